@@ -1,0 +1,78 @@
+// What the user provides, and the check that it makes sense.
+
+// The most spaces, and the most passages, that the graph library can index.
+const max_count = 1 << 30
+
+// A pore. Its height only matters under gravity.
+pub data Space { volume: Int = 1, height: Int = 0 }
+
+// Joins spaces `a` and `b`. Water and air can cross it either way.
+pub data Passage { a: Int, b: Int, resistance: Int }
+
+// Spaces and passages are known by their positions in these lists. `gravity` is the pressure that
+// it takes to lift the water by one unit of height.
+pub data Network {
+  spaces: List<Space>,
+  passages: List<Passage>,
+  inlets: List<Int>,
+  outlets: List<Int>,
+  gravity: Int = 0,
+}
+
+// Why a network was refused.
+pub type InvalidNetwork =
+  | too_large
+  | negative_volume(space: Int)
+  | volume_overflow
+  | unknown_end(passage: Int)
+  | pressure_overflow(passage: Int)
+  | unknown_inlet(space: Int)
+  | unknown_outlet(space: Int)
+
+InvalidNetwork is Shown {
+  fn text(self) -> Text {
+    match self {
+      :too_large => "the network has more than {max_count} spaces or passages"
+      :negative_volume(space) => "space {space} has a negative volume"
+      :volume_overflow => "the total volume doesn't fit in an Int"
+      :unknown_end(passage) => "passage {passage} leads to a space that doesn't exist"
+      :pressure_overflow(passage) => "the pressure to cross passage {passage} doesn't fit in an Int"
+      :unknown_inlet(space) => "space {space} is an inlet, but doesn't exist"
+      :unknown_outlet(space) => "space {space} is an outlet, but doesn't exist"
+    }
+  }
+}
+
+// Fails with the first thing that's wrong with the network.
+internal fn Network.check(self) fails InvalidNetwork {
+  if @spaces.size > max_count or @passages.size > max_count { fail :too_large }
+
+  var total = 0
+  for index, space in @spaces {
+    if space.volume < 0 { fail :negative_volume(index) }
+    total = total.checked_add(space.volume) else fail :volume_overflow
+  }
+
+  for index, passage in @passages {
+    if not @has_space(passage.a) or not @has_space(passage.b) { fail :unknown_end(index) }
+    if @pressure(index, passage.a) is none or @pressure(index, passage.b) is none {
+      fail :pressure_overflow(index)
+    }
+  }
+
+  if @inlets.first_where(space => not @has_space(space)) is some(space) {
+    fail :unknown_inlet(space)
+  }
+
+  if @outlets.first_where(space => not @has_space(space)) is some(space) {
+    fail :unknown_outlet(space)
+  }
+}
+
+fn Network.has_space(self, space: Int) -> Bool { 0 <= space < @spaces.size }
+
+// The pressure that pushes water through a passage into a space, or none if it doesn't fit in an
+// Int.
+internal fn Network.pressure(self, passage: Int, space: Int) -> Int? {
+  Int.of(i128(@passages[passage].resistance) + i128(@gravity) * i128(@spaces[space].height))
+}
