@@ -1,5 +1,7 @@
 // What the user provides, and the check that it makes sense.
 
+import graph
+
 // The most spaces, and the most passages, that the graph library can index.
 const max_count = 1 << 30
 
@@ -75,4 +77,12 @@ fn Network.has_space(self, space: Int) -> Bool { 0 <= space < @spaces.size }
 // Int.
 internal fn Network.pressure(self, passage: Int, space: Int) -> Int? {
   Int.of(i128(@passages[passage].resistance) + i128(@gravity) * i128(@spaces[space].height))
+}
+
+// For each space, `successors` lists its neighbors, and `out_edges` the passage to each of them.
+internal type Links = graph.Network
+
+internal fn Network.links(self) -> Links {
+  ends = @passages.map(passage => (passage.a, passage.b))
+  graph.Network.undirected(@spaces.size, ends) else panic("the network has been checked")
 }
