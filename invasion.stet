@@ -2,7 +2,7 @@
 
 pub module
 
-import ./src/network
+import ./network
 
 pub type Space = network.Space
 pub type Passage = network.Passage
