@@ -1,0 +1,47 @@
+import ./samples { sample }
+
+fn order(run: Invasion) -> List<Size> { run.steps.map(step => step.to) }
+
+//   0 - 1 - 2 - 3, where 4 and then 5 hang from 1, and 6 is alone.
+fn side_branch() -> Network {
+  sample(7, [(0, 1, 5), (1, 2, 8), (2, 3, 2), (1, 4, 1), (4, 5, 1)], inlets: [0], outlets: [3])
+}
+
+test "a side branch is sealed when the water passes its mouth, however easy it is to enter" {
+  run = invade(side_branch())
+  expect order(run) == [1, 2, 3]
+  expect run.fates
+    == [:filled(0), :filled(1), :filled(2), :filled(3), :trapped(1), :trapped(1), :trapped(0)]
+}
+
+test "a space is open until the time of its fate" {
+  run = invade(side_branch())
+  expect run.fates[4].state_at(0) == :open and run.fates[4].state_at(1) == :trapped
+  expect run.fates[2].state_at(1) == :open and run.fates[2].state_at(2) == :filled
+}
+
+test "a space that has two ways out is only trapped when it loses the second" {
+  passages = [(0, 1, 1), (0, 2, 2), (1, 3, 9), (2, 3, 9), (1, 4, 5), (2, 4, 5)]
+  run = invade(sample(5, passages, inlets: [0], outlets: [4]))
+  expect order(run) == [1, 2, 4] and run.fates[3] == :trapped(2)
+}
+
+test "the water goes on after one outlet fills, but that outlet lets no more air out" {
+  passages = [(0, 1, 1), (0, 2, 2), (2, 1, 2), (0, 3, 3), (3, 4, 4)]
+  run = invade(sample(5, passages, inlets: [0], outlets: [1, 4]))
+  expect order(run) == [1, 3, 4] and run.fates[2] == :trapped(1)
+}
+
+test "air that the water can't reach stays open if it has an outlet" {
+  run = invade(sample(3, [(1, 2, 1)], inlets: [0], outlets: [2]))
+  expect run.steps.is_empty() and run.fates == [:filled(0), :open, :open]
+}
+
+test "nothing fills without an inlet, or without an outlet" {
+  expect invade(sample(2, [(0, 1, 1)], inlets: [], outlets: [1])).fates == [:open, :open]
+  expect invade(sample(2, [(0, 1, 1)], inlets: [0], outlets: [])).fates == [:filled(0), :trapped(0)]
+}
+
+test "a network that makes no sense is refused" {
+  expect invade(sample(2, [(0, 2, 1)], inlets: [0], outlets: [1])) fails :unknown_end(0)
+}
