@@ -1,0 +1,82 @@
+import invasion { Network, Passage, Space, invade }
+import random
+import ./model
+
+fn expect_same_as_model(network: Network) {
+  run = invade(network)
+  expected = model.replay(network)
+  expect run.steps == expected.steps
+  for time, states in expected.states {
+    expect run.fates.map(fate => fate.state_at(time)) == states
+  }
+}
+
+// So few values make ties, loops, doubled passages and inlets that are outlets common.
+type Id = Int where 0 <= it < 7
+type Small = Int where -3 <= it <= 3
+
+test "any small network is invaded as the model says" (
+  spaces: [(u8, Small); 7],
+  passages: List<(Id, Id, Small)>,
+  inlets: List<Id>,
+  outlets: List<Id>,
+  gravity: Small,
+) {
+  expect_same_as_model(Network {
+    spaces: spaces.map(((volume, height)) => Space { volume, height }),
+    passages: passages.map(((a, b, resistance)) => Passage { a, b, resistance }),
+    inlets: inlets.map(id => Int(id)),
+    outlets: outlets.map(id => Int(id)),
+    gravity,
+  })
+}
+
+test "every network of four spaces, each pair joined easily, hardly or not at all" {
+  pairs = [(0, 1), (0, 2), (0, 3), (1, 2), (1, 3), (2, 3)]
+  for choices in 0..3.pow(6) {
+    var passages = List<Passage>()
+    for index, (a, b) in pairs {
+      resistance = choices / 3.pow(index) % 3
+      if resistance > 0 { passages.push(Passage { a, b, resistance }) }
+    }
+
+    for outlet_count in 1..=3 {
+      spaces = List.filled_by(4, space => Space { volume: 1 << space })
+      outlets = List.filled_by(outlet_count, index => 3 - index)
+      expect_same_as_model(Network { spaces, passages, inlets: [0], outlets })
+    }
+  }
+}
+
+// A square lattice with some passages missing and a few shortcuts, which has long runs and many
+// pockets, as the small networks don't.
+fn worn_lattice(seed: Int) -> Network {
+  var rng = random.new(seed), passages = List<Passage>()
+  width = rng.between(2, 9)
+  count = width * rng.between(2, 9)
+  levels = rng.between(1, 50)
+  for a in 0..count {
+    var neighbors = List<Int>()
+    if (a + 1) % width != 0 { neighbors.push(a + 1) }
+    if a + width < count { neighbors.push(a + width) }
+    if rng.chance(0.05) { neighbors.push(rng.below(count)) }
+    for b in neighbors {
+      if rng.chance(0.85) {
+        passages.push(Passage { a, b, resistance: rng.below(levels) })
+      }
+    }
+  }
+
+  rng.shuffle(edit passages)
+  Network {
+    spaces: List.filled_by(count, space => Space { volume: rng.below(9), height: space / width }),
+    passages,
+    inlets: List.filled_by(rng.between(1, 3), _ => rng.below(width)),
+    outlets: List.filled_by(rng.between(1, 6), _ => count - 1 - rng.below(2 * width)),
+    gravity: rng.between(-3, 3),
+  }
+}
+
+test "worn lattices are invaded as the model says" {
+  for seed in 0..200 { expect_same_as_model(worn_lattice(seed)) }
+}

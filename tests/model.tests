@@ -1,0 +1,59 @@
+// A slow, literal reading of SPEC.md. It calls nothing in the package, and searches the whole
+// network for trapped air after every step.
+
+import invasion { Network, State, Step }
+
+// `states` has the state of every space at time 0, and then after each step.
+pub data Replay { steps: List<Step>, states: List<List<State>> }
+
+pub fn replay(network: Network) -> Replay {
+  var states = List.filled(network.spaces.size, State.open)
+  for inlet in network.inlets { states[inlet] = :filled }
+  trap_cut_off_air(network, edit states)
+
+  var run = Replay { steps: [], states: [states] }
+  while eligible_steps(network, states).min_by(step => (step.pressure, step.passage))
+      is some(step) {
+    states[step.to] = :filled
+    trap_cut_off_air(network, edit states)
+    run.steps.push(step)
+    run.states.push(states)
+  }
+
+  run
+}
+
+fn eligible_steps(network: Network, states: [State]) -> List<Step> {
+  var steps = List<Step>()
+  for index, passage in network.passages {
+    for (from, to) in [(passage.a, passage.b), (passage.b, passage.a)] {
+      if states[from] == :filled and states[to] == :open {
+        pressure = passage.resistance + network.gravity * network.spaces[to].height
+        steps.push(Step { passage: index, from, to, pressure })
+      }
+    }
+  }
+
+  steps
+}
+
+fn trap_cut_off_air(network: Network, edit states: [State]) {
+  vented = connected_air(network, states, network.outlets)
+  for space in 0..states.size {
+    if states[space] == :open and not vented.has(space) { states[space] = :trapped }
+  }
+}
+
+// The spaces that air can get to from any of `starts` without crossing water.
+pub fn connected_air(network: Network, states: [State], starts: [Int]) -> Set<Int> {
+  var found = Set.of(starts.filter(space => states[space] != :filled))
+  loop {
+    size_before = found.size
+    for passage in network.passages {
+      if found.has(passage.a) and states[passage.b] != :filled { found.add(passage.b) }
+      if found.has(passage.b) and states[passage.a] != :filled { found.add(passage.a) }
+    }
+
+    if found.size == size_before { return found }
+  }
+}
