@@ -9,6 +9,7 @@ pub module
 import ./front
 import ./network as networks
 import ./trapping
+import ./volumes { volumes_over_time }
 
 pub type Space = networks.Space
 pub type Passage = networks.Passage
@@ -17,18 +18,42 @@ pub type InvalidNetwork = networks.InvalidNetwork
 pub type Step = front.Step
 pub type State = trapping.State
 pub type Fate = trapping.Fate
+pub type Volumes = volumes.Volumes
+
+// The water first reaches an outlet at `time`.
+pub data Breakthrough { time: Size, outlet: Size }
 
 pub data Invasion {
   // The filling order. The inlets are full from the start, so they aren't in it.
   steps: List<Step>,
   // What becomes of each space.
   fates: List<Fate>,
+  // The volumes at each time, so there's one more of these than there are steps.
+  volumes: List<Volumes>,
+  // This is none if the water never reaches an outlet.
+  breakthrough: Breakthrough?,
 }
 
 // Lets the water in, and follows it until no passage is eligible.
 pub fn invade(network: Network) -> Invasion fails InvalidNetwork {
   network.check()
   links = network.links()
-  history = trapping.trap_air(network, links, front.sweep(network, links))
-  Invasion { steps: history.steps, fates: history.fates }
+  trapping.History { steps, fates } = trapping.trap_air(network, links, front.sweep(network, links))
+  Invasion {
+    volumes: volumes_over_time(network.spaces, fates, steps.size),
+    breakthrough: first_breakthrough(network.outlets, fates),
+    steps,
+    fates,
+  }
+}
+
+fn first_breakthrough(outlets: [Int], fates: [Fate]) -> Breakthrough? {
+  var first: Breakthrough? = none
+  for outlet in outlets {
+    :filled(time) = fates[outlet] else continue
+    if first is some(earlier) and earlier.time <= time { continue }
+    first = Breakthrough { time, outlet }
+  }
+
+  first
 }

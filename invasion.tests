@@ -45,3 +45,30 @@ test "nothing fills without an inlet, or without an outlet" {
 test "a network that makes no sense is refused" {
   expect invade(sample(2, [(0, 2, 1)], inlets: [0], outlets: [1])) fails :unknown_end(0)
 }
+
+test "each space's volume moves from open to filled or trapped when the space does" {
+  spaces = List.filled_by(7, index => Space { volume: 10.pow(index) })
+  expect invade(Network { ..side_branch(), spaces }).volumes == [
+    Volumes { filled: 1, trapped: 1_000_000, open: 111_110 },
+    Volumes { filled: 11, trapped: 1_110_000, open: 1_100 },
+    Volumes { filled: 111, trapped: 1_110_000, open: 1_000 },
+    Volumes { filled: 1_111, trapped: 1_110_000, open: 0 },
+  ]
+}
+
+test "volumes are exact up to the largest Int" {
+  var network = sample(3, [(0, 1, 1)], inlets: [0], outlets: [1])
+  network.spaces[1].volume = Int.max_value() - 2
+  expect invade(network).volumes[1] == Volumes { filled: Int.max_value() - 1, trapped: 1, open: 0 }
+}
+
+test "breakthrough is at the outlet that fills first, wherever it's listed" {
+  run = invade(sample(4, [(0, 1, 1), (1, 2, 2), (1, 3, 3)], inlets: [0], outlets: [3, 2]))
+  expect run.breakthrough == Breakthrough { time: 2, outlet: 2 }
+}
+
+test "breakthrough is at the start if an inlet is an outlet, and may never come" {
+  expect invade(sample(2, [], inlets: [0, 1], outlets: [1, 0])).breakthrough
+    == Breakthrough { time: 0, outlet: 1 }
+  expect invade(sample(2, [], inlets: [0], outlets: [1])).breakthrough is none
+}

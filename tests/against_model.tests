@@ -9,6 +9,12 @@ fn expect_same_as_model(network: Network) {
   for time, states in expected.states {
     expect run.fates.map(fate => fate.state_at(time)) == states
   }
+
+  expect run.volumes == expected.states.map(states => model.volumes(network, states))
+  expect run.breakthrough == model.breakthrough(network, expected)
+
+  total = network.spaces.sum(space => space.volume)
+  expect run.volumes.all(volumes => volumes.filled + volumes.trapped + volumes.open == total)
 }
 
 // So few values make ties, loops, doubled passages and inlets that are outlets common.

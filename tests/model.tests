@@ -1,7 +1,7 @@
 // A slow, literal reading of SPEC.md. It calls nothing in the package, and searches the whole
 // network for trapped air after every step.
 
-import invasion { Network, State, Step }
+import invasion { Breakthrough, Network, State, Step, Volumes }
 
 // `states` has the state of every space at time 0, and then after each step.
 pub data Replay { steps: List<Step>, states: List<List<State>> }
@@ -56,4 +56,27 @@ pub fn connected_air(network: Network, states: [State], starts: [Int]) -> Set<In
 
     if found.size == size_before { return found }
   }
+}
+
+pub fn volumes(network: Network, states: [State]) -> Volumes {
+  var volumes = Volumes { filled: 0, trapped: 0, open: 0 }
+  for index, space in network.spaces {
+    match states[index] {
+      :filled => volumes.filled += space.volume
+      :trapped => volumes.trapped += space.volume
+      :open => volumes.open += space.volume
+    }
+  }
+
+  volumes
+}
+
+pub fn breakthrough(network: Network, run: Replay) -> Breakthrough? {
+  for time, states in run.states {
+    for outlet in network.outlets {
+      if states[outlet] == :filled { return Breakthrough { time, outlet } }
+    }
+  }
+
+  none
 }
