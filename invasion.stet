@@ -8,6 +8,7 @@ pub module
 
 import ./front
 import ./network as networks
+import ./pockets { find_pockets }
 import ./trapping
 import ./volumes { volumes_over_time }
 
@@ -19,6 +20,7 @@ pub type Step = front.Step
 pub type State = trapping.State
 pub type Fate = trapping.Fate
 pub type Volumes = volumes.Volumes
+pub type Pocket = pockets.Pocket
 
 // The water first reaches an outlet at `time`.
 pub data Breakthrough { time: Size, outlet: Size }
@@ -28,6 +30,8 @@ pub data Invasion {
   steps: List<Step>,
   // What becomes of each space.
   fates: List<Fate>,
+  // In the order that they were sealed, and then by their lowest spaces.
+  pockets: List<Pocket>,
   // The volumes at each time, so there's one more of these than there are steps.
   volumes: List<Volumes>,
   // This is none if the water never reaches an outlet.
@@ -40,6 +44,7 @@ pub fn invade(network: Network) -> Invasion fails InvalidNetwork {
   links = network.links()
   trapping.History { steps, fates } = trapping.trap_air(network, links, front.sweep(network, links))
   Invasion {
+    pockets: find_pockets(network.spaces, links, fates),
     volumes: volumes_over_time(network.spaces, fates, steps.size),
     breakthrough: first_breakthrough(network.outlets, fates),
     steps,

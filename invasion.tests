@@ -72,3 +72,14 @@ test "breakthrough is at the start if an inlet is an outlet, and may never come"
     == Breakthrough { time: 0, outlet: 1 }
   expect invade(sample(2, [], inlets: [0], outlets: [1])).breakthrough is none
 }
+
+test "pockets come in the order that they were sealed, even before the first step" {
+  expect invade(side_branch()).pockets
+    == [Pocket { time: 0, spaces: [6], volume: 1 }, Pocket { time: 1, spaces: [4, 5], volume: 2 }]
+}
+
+test "one step can seal several pockets" {
+  passages = [(0, 1, 1), (1, 2, 9), (1, 5, 1), (5, 3, 1), (1, 4, 1)]
+  expect invade(sample(6, passages, inlets: [0], outlets: [2])).pockets
+    == [Pocket { time: 1, spaces: [3, 5], volume: 2 }, Pocket { time: 1, spaces: [4], volume: 1 }]
+}

@@ -11,6 +11,7 @@ fn expect_same_as_model(network: Network) {
   }
 
   expect run.volumes == expected.states.map(states => model.volumes(network, states))
+  expect run.pockets == model.pockets(network, expected)
   expect run.breakthrough == model.breakthrough(network, expected)
 
   total = network.spaces.sum(space => space.volume)

@@ -1,7 +1,7 @@
 // A slow, literal reading of SPEC.md. It calls nothing in the package, and searches the whole
 // network for trapped air after every step.
 
-import invasion { Breakthrough, Network, State, Step, Volumes }
+import invasion { Breakthrough, Network, Pocket, State, Step, Volumes }
 
 // `states` has the state of every space at time 0, and then after each step.
 pub data Replay { steps: List<Step>, states: List<List<State>> }
@@ -45,7 +45,7 @@ fn trap_cut_off_air(network: Network, edit states: [State]) {
 }
 
 // The spaces that air can get to from any of `starts` without crossing water.
-pub fn connected_air(network: Network, states: [State], starts: [Int]) -> Set<Int> {
+fn connected_air(network: Network, states: [State], starts: [Int]) -> Set<Int> {
   var found = Set.of(starts.filter(space => states[space] != :filled))
   loop {
     size_before = found.size
@@ -79,4 +79,19 @@ pub fn breakthrough(network: Network, run: Replay) -> Breakthrough? {
   }
 
   none
+}
+
+// Each body of air, as it is at the moment when it's cut off.
+pub fn pockets(network: Network, run: Replay) -> List<Pocket> {
+  var pockets = List<Pocket>()
+  for time, states in run.states {
+    for space, state in states {
+      if state != :trapped or pockets.any(pocket => pocket.spaces.has(space)) { continue }
+      spaces = connected_air(network, states, [space]).keys().sorted().map(member => Size(member))
+      volume = spaces.sum(member => network.spaces[member].volume)
+      pockets.push(Pocket { time, spaces, volume })
+    }
+  }
+
+  pockets
 }
