@@ -9,8 +9,9 @@ pub module
 import ./front
 import ./network as networks
 import ./pockets { find_pockets }
+import ./pressure { find_bursts, pressure_curve }
 import ./trapping
-import ./volumes { volumes_over_time }
+import ./volumes as accounts { volumes_over_time }
 
 pub type Space = networks.Space
 pub type Passage = networks.Passage
@@ -19,8 +20,10 @@ pub type InvalidNetwork = networks.InvalidNetwork
 pub type Step = front.Step
 pub type State = trapping.State
 pub type Fate = trapping.Fate
-pub type Volumes = volumes.Volumes
+pub type Volumes = accounts.Volumes
 pub type Pocket = pockets.Pocket
+pub type CurvePoint = pressure.CurvePoint
+pub type Burst = pressure.Burst
 
 // The water first reaches an outlet at `time`.
 pub data Breakthrough { time: Size, outlet: Size }
@@ -34,6 +37,10 @@ pub data Invasion {
   pockets: List<Pocket>,
   // The volumes at each time, so there's one more of these than there are steps.
   volumes: List<Volumes>,
+  // A point for each step.
+  curve: List<CurvePoint>,
+  // Every step is in exactly one of these.
+  bursts: List<Burst>,
   // This is none if the water never reaches an outlet.
   breakthrough: Breakthrough?,
 }
@@ -43,12 +50,15 @@ pub fn invade(network: Network) -> Invasion fails InvalidNetwork {
   network.check()
   links = network.links()
   trapping.History { steps, fates } = trapping.trap_air(network, links, front.sweep(network, links))
+  volumes = volumes_over_time(network.spaces, fates, steps.size)
   Invasion {
     pockets: find_pockets(network.spaces, links, fates),
-    volumes: volumes_over_time(network.spaces, fates, steps.size),
+    curve: pressure_curve(steps, volumes),
+    bursts: find_bursts(steps, volumes),
     breakthrough: first_breakthrough(network.outlets, fates),
     steps,
     fates,
+    volumes,
   }
 }
 

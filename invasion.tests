@@ -83,3 +83,36 @@ test "one step can seal several pockets" {
   expect invade(sample(6, passages, inlets: [0], outlets: [2])).pockets
     == [Pocket { time: 1, spaces: [3, 5], volume: 2 }, Pocket { time: 1, spaces: [4], volume: 1 }]
 }
+
+// A row of spaces with the inlet at one end and the outlet at the other.
+fn row(resistances: [Int]) -> Network {
+  passages = List.filled_by(resistances.size, index => (Int(index), index + 1, resistances[index]))
+  sample(resistances.size + 1, passages, inlets: [0], outlets: [resistances.size])
+}
+
+test "the curve has each step's pressure, and the highest so far" {
+  expect invade(row([-4, 7, 2])).curve == [
+    CurvePoint { filled: 2, pressure: -4, peak: -4 },
+    CurvePoint { filled: 3, pressure: 7, peak: 7 },
+    CurvePoint { filled: 4, pressure: 2, peak: 7 },
+  ]
+}
+
+test "a burst lasts until a step needs more than its first did" {
+  expect invade(row([5, 1, 3, 5, 6, 9, 2])).bursts == [
+    Burst { start: 0, end: 4, pressure: 5, volume: 4 },
+    Burst { start: 4, end: 5, pressure: 6, volume: 1 },
+    Burst { start: 5, end: 7, pressure: 9, volume: 2 },
+  ]
+}
+
+test "a hard passage into a pocket is in neither the curve nor the bursts" {
+  run = invade(sample(3, [(0, 1, 3), (0, 2, 50)], inlets: [0], outlets: [1]))
+  expect run.curve == [CurvePoint { filled: 2, pressure: 3, peak: 3 }]
+  expect run.bursts == [Burst { start: 0, end: 1, pressure: 3, volume: 1 }]
+}
+
+test "pressures can be the least and the greatest Int" {
+  extremes = [Int.min_value(), Int.max_value()]
+  expect invade(row(extremes)).bursts.map(burst => burst.pressure) == extremes
+}

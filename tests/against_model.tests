@@ -12,6 +12,8 @@ fn expect_same_as_model(network: Network) {
 
   expect run.volumes == expected.states.map(states => model.volumes(network, states))
   expect run.pockets == model.pockets(network, expected)
+  expect run.curve == model.curve(network, expected)
+  expect run.bursts == model.bursts(network, expected)
   expect run.breakthrough == model.breakthrough(network, expected)
 
   total = network.spaces.sum(space => space.volume)

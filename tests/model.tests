@@ -1,7 +1,7 @@
 // A slow, literal reading of SPEC.md. It calls nothing in the package, and searches the whole
 // network for trapped air after every step.
 
-import invasion { Breakthrough, Network, Pocket, State, Step, Volumes }
+import invasion { Breakthrough, Burst, CurvePoint, Network, Pocket, State, Step, Volumes }
 
 // `states` has the state of every space at time 0, and then after each step.
 pub data Replay { steps: List<Step>, states: List<List<State>> }
@@ -94,4 +94,28 @@ pub fn pockets(network: Network, run: Replay) -> List<Pocket> {
   }
 
   pockets
+}
+
+pub fn curve(network: Network, run: Replay) -> List<CurvePoint> {
+  pressures = run.steps.map(step => step.pressure)
+  List.filled_by(pressures.size, index => CurvePoint {
+    filled: volumes(network, run.states[index + 1]).filled,
+    pressure: pressures[index],
+    peak: pressures[..index + 1].sorted()[index],
+  })
+}
+
+pub fn bursts(network: Network, run: Replay) -> List<Burst> {
+  var bursts = List<Burst>()
+  for index, step in run.steps {
+    if run.steps[..index].all(earlier => earlier.pressure < step.pressure) {
+      bursts.push(Burst { start: index, end: index, pressure: step.pressure, volume: 0 })
+    }
+
+    edit burst = bursts[bursts.size - 1]
+    burst.end += 1
+    burst.volume += network.spaces[step.to].volume
+  }
+
+  bursts
 }
