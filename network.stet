@@ -47,10 +47,14 @@ InvalidNetwork is Shown {
 
 // Fails with the first thing that's wrong with the network.
 internal fn Network.check(self) fails InvalidNetwork {
+  claim succeeds == @is_valid()
+
   if @spaces.size > max_count or @passages.size > max_count { fail :too_large }
 
   var total = 0
   for index, space in @spaces {
+    invariant total == @spaces[..index].sum(each_space => each_space.volume)
+
     if space.volume < 0 { fail :negative_volume(index) }
     total = total.checked_add(space.volume) else fail :volume_overflow
   }
@@ -76,6 +80,9 @@ fn Network.has_space(self, space: Int) -> Bool { 0 <= space < @spaces.size }
 // The pressure that pushes water through a passage into a space, or none if it doesn't fit in an
 // Int.
 internal fn Network.pressure(self, passage: Int, space: Int) -> Int? {
+  claim (result is not none) == fits_int(@exact_pressure(passage, space))
+  claim if result is some(pressure) { pressure == @exact_pressure(passage, space) }
+
   Int.of(i128(@passages[passage].resistance) + i128(@gravity) * i128(@spaces[space].height))
 }
 
@@ -83,6 +90,58 @@ internal fn Network.pressure(self, passage: Int, space: Int) -> Int? {
 internal type Links = graph.Network
 
 internal fn Network.links(self) -> Links {
+  proved require @is_valid()
+  claim @has_links(result)
+
   ends = @passages.map(passage => (passage.a, passage.b))
   graph.Network.undirected(@spaces.size, ends) else panic("the network has been checked")
+}
+
+// The claims are written in terms of these definitions, which are never compiled.
+
+pub spec fn Network.is_valid(self) -> Bool {
+  @spaces.size <= max_count
+    and @passages.size <= max_count
+    and (every space in @spaces { space.volume >= 0 })
+    and fits_int(@total_volume())
+    and (every index, passage in @passages {
+      0 <= passage.a < @spaces.size
+        and 0 <= passage.b < @spaces.size
+        and fits_int(@exact_pressure(index, passage.a))
+        and fits_int(@exact_pressure(index, passage.b))
+    })
+    and (every inlet in @inlets { 0 <= inlet < @spaces.size })
+    and every outlet in @outlets { 0 <= outlet < @spaces.size }
+}
+
+pub spec fn Network.total_volume(self) -> Int { @spaces.sum(space => space.volume) }
+
+// Whether a passage leads from one space to another, in either of its directions.
+pub spec fn Network.joins(self, passage: Int, from: Int, to: Int) -> Bool {
+  0 <= from < @spaces.size
+    and 0 <= to < @spaces.size
+    and @passages.get(passage) is some(ends)
+    and ((ends.a == from and ends.b == to) or (ends.b == from and ends.a == to))
+}
+
+pub spec fn Network.exact_pressure(self, passage: Int, to: Int) -> Int {
+  (@passages.get(passage)?.resistance else 0) + @gravity * (@spaces.get(to)?.height else 0)
+}
+
+spec fn fits_int(n: Int) -> Bool { Int.min_value() <= n <= Int.max_value() }
+
+// The links list every passage from both of its ends, and list nothing else.
+internal spec fn Network.has_links(self, links: Links) -> Bool {
+  links.graph.node_count == @spaces.size
+    and every from in 0..@spaces.size { @has_exits(from, links.out_edges(from), links.successors(from)) }
+}
+
+internal spec fn Network.has_exits(self, from: Int, passages: [u32], neighbors: [u32]) -> Bool {
+  passages.size == neighbors.size
+    and (every index in 0..neighbors.size { @joins(passages[index], from, neighbors[index]) })
+    and every passage: Int, to: Int {
+      if @joins(passage, from, to) {
+        any index in 0..neighbors.size { passages[index] == passage and neighbors[index] == to }
+      }
+    }
 }
