@@ -71,9 +71,10 @@ fn main() {
   Console.print(
     "{symbol(:filled)} water   {symbol(:trapped)} trapped air  {symbol(:open)} open air"
   )
-  stone = slab(seed: 1)
+  var stone = slab(seed: 1)
   for gravity in [0, 25] {
     Console.print("\nGravity {gravity}")
-    report(invade(Network { ..stone, gravity }))
+    stone.gravity = gravity
+    report(invade(stone))
   }
 }
