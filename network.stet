@@ -75,6 +75,11 @@ internal fn Network.check(self) fails InvalidNetwork {
   }
 }
 
+// The space at the far end of a passage from `space`.
+internal fn Passage.other_end(self, space: Int) -> Int {
+  if @a == space { @b } else { @a }
+}
+
 fn Network.has_space(self, space: Int) -> Bool { 0 <= space < @spaces.size }
 
 // The pressure that pushes water through a passage into a space, or none if it doesn't fit in an
@@ -132,8 +137,9 @@ spec fn fits_int(n: Int) -> Bool { Int.min_value() <= n <= Int.max_value() }
 
 // The links list every passage from both of its ends, and list nothing else.
 internal spec fn Network.has_links(self, links: Links) -> Bool {
-  links.graph.node_count == @spaces.size
-    and every from in 0..@spaces.size { @has_exits(from, links.out_edges(from), links.successors(from)) }
+  links.graph.node_count == @spaces.size and every from in 0..@spaces.size {
+    @has_exits(from, links.out_edges(from), links.successors(from))
+  }
 }
 
 internal spec fn Network.has_exits(self, from: Int, passages: [u32], neighbors: [u32]) -> Bool {
