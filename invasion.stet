@@ -10,6 +10,7 @@ import ./front
 import ./network as networks
 import ./pockets { find_pockets }
 import ./pressure { find_bursts, pressure_curve }
+import ./rules
 import ./trapping
 import ./volumes as accounts { volumes_over_time }
 
@@ -47,6 +48,16 @@ pub data Invasion {
 
 // Lets the water in, and follows it until no passage is eligible.
 pub fn invade(network: Network) -> Invasion fails InvalidNetwork {
+  claim succeeds == network.is_valid()
+  claim if succeeds {
+    rules.fills_by_steps(network, result.steps, result.fates)
+      and rules.always_takes_easiest(network, result.steps, result.fates)
+      and rules.has_nothing_eligible(network, result.fates, result.steps.size)
+      and rules.traps_just_cut_off_air(network, result.steps, result.fates)
+      and rules.spares_cut_off_air(network, result.steps, result.fates)
+      and rules.fills_no_space_twice(network, result.steps)
+  }
+
   network.check()
   links = network.links()
   trapping.History { steps, fates } = trapping.trap_air(network, links, front.sweep(network, links))

@@ -104,7 +104,7 @@ internal fn Network.links(self) -> Links {
 
 // The claims are written in terms of these definitions, which are never compiled.
 
-pub spec fn Network.is_valid(self) -> Bool {
+internal spec fn Network.is_valid(self) -> Bool {
   @spaces.size <= max_count
     and @passages.size <= max_count
     and (every space in @spaces { space.volume >= 0 })
@@ -119,17 +119,30 @@ pub spec fn Network.is_valid(self) -> Bool {
     and every outlet in @outlets { 0 <= outlet < @spaces.size }
 }
 
-pub spec fn Network.total_volume(self) -> Int { @spaces.sum(space => space.volume) }
+internal spec fn Network.total_volume(self) -> Int { @spaces.sum(space => space.volume) }
 
 // Whether a passage leads from one space to another, in either of its directions.
-pub spec fn Network.joins(self, passage: Int, from: Int, to: Int) -> Bool {
+internal spec fn Network.joins(self, passage: Int, from: Int, to: Int) -> Bool {
   0 <= from < @spaces.size
     and 0 <= to < @spaces.size
     and @passages.get(passage) is some(ends)
     and ((ends.a == from and ends.b == to) or (ends.b == from and ends.a == to))
 }
 
-pub spec fn Network.exact_pressure(self, passage: Int, to: Int) -> Int {
+internal spec data Route { stops: List<Int> }
+
+// Whether `route` is a chain of spaces, joined by passages, that leads from an outlet to `space`.
+internal spec fn Network.is_route(self, route: Route, space: Int) -> Bool {
+  route.stops.size > 0
+    and @outlets.has(route.stops[0])
+    and route.stops[route.stops.size - 1] == space
+    and (every stop in route.stops { 0 <= stop < @spaces.size })
+    and every index in 1..route.stops.size {
+      any passage: Int { @joins(passage, route.stops[index - 1], route.stops[index]) }
+    }
+}
+
+internal spec fn Network.exact_pressure(self, passage: Int, to: Int) -> Int {
   (@passages.get(passage)?.resistance else 0) + @gravity * (@spaces.get(to)?.height else 0)
 }
 
