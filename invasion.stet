@@ -56,12 +56,14 @@ pub fn invade(network: Network) -> Invasion fails InvalidNetwork {
       and rules.traps_just_cut_off_air(network, result.steps, result.fates)
       and rules.spares_cut_off_air(network, result.steps, result.fates)
       and rules.fills_no_space_twice(network, result.steps)
+      and result.volumes.size == result.steps.size + 1
+      and rules.accounts_for_volume(network, result.fates, result.volumes)
   }
 
   network.check()
   links = network.links()
   trapping.History { steps, fates } = trapping.trap_air(network, links, front.sweep(network, links))
-  volumes = volumes_over_time(network.spaces, fates, steps.size)
+  volumes = volumes_over_time(network, fates, steps.size)
   Invasion {
     pockets: find_pockets(network.spaces, links, fates),
     curve: pressure_curve(steps, volumes),

@@ -2,8 +2,9 @@
 // `invade` claims each of them. They're only for proofs, and are never compiled.
 
 import ./front { Step }
-import ./network { Network, Route }
+import ./network { Network, Route, Space }
 import ./trapping { Fate, State }
+import ./volumes { Volumes }
 
 // The inlets are filled at time 0. Each step then fills one space through an eligible passage, and
 // nothing else is ever filled.
@@ -91,4 +92,19 @@ internal spec fn has_way_out(network: Network, fates: [Fate], space: Int, time: 
 
 internal spec fn is_in(state: State, fates: [Fate], space: Int, time: Int) -> Bool {
   fates.get(space) is some(fate) and fate.state_at(time) == state
+}
+
+// At every time, each volume is the sum of the spaces in that state, and the three make the total.
+internal spec fn accounts_for_volume(network: Network, fates: [Fate], volumes: [Volumes]) -> Bool {
+  every time, now in volumes {
+    now.filled == volume_in(:filled, network.spaces, fates, time)
+      and now.trapped == volume_in(:trapped, network.spaces, fates, time)
+      and now.open == volume_in(:open, network.spaces, fates, time)
+      and now.filled + now.trapped + now.open == network.total_volume()
+  }
+}
+
+internal spec fn volume_in(state: State, spaces: [Space], fates: [Fate], time: Int) -> Int {
+  range_list(0, spaces.size)
+    .sum(space => if is_in(state, fates, space, time) { spaces[space].volume } else { 0 })
 }
