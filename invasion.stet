@@ -58,6 +58,9 @@ pub fn invade(network: Network) -> Invasion fails InvalidNetwork {
       and rules.fills_no_space_twice(network, result.steps)
       and result.volumes.size == result.steps.size + 1
       and rules.accounts_for_volume(network, result.fates, result.volumes)
+      and is_first_breakthrough(network.outlets, result.fates, result.breakthrough)
+      and pressure.is_curve_of(result.steps, result.volumes, result.curve)
+      and pressure.are_bursts_of(result.steps, result.volumes, result.bursts)
   }
 
   network.check()
@@ -76,12 +79,26 @@ pub fn invade(network: Network) -> Invasion fails InvalidNetwork {
 }
 
 fn first_breakthrough(outlets: [Int], fates: [Fate]) -> Breakthrough? {
+  claim is_first_breakthrough(outlets, fates, result)
+
   var first: Breakthrough? = none
-  for outlet in outlets {
+  for index, outlet in outlets {
+    invariant is_first_breakthrough(outlets[..index], fates, first)
+
     :filled(time) = fates[outlet] else continue
     if first is some(earlier) and earlier.time <= time { continue }
     first = Breakthrough { time, outlet }
   }
 
   first
+}
+
+// The outlet is filled at that time, and no outlet is filled sooner. With none, no outlet ever is.
+spec fn is_first_breakthrough(outlets: [Int], fates: [Fate], first: Breakthrough?) -> Bool {
+  (if first is some(found) {
+    outlets.has(found.outlet) and fates.get(found.outlet) == Fate.filled(found.time)
+  })
+    and every outlet in outlets {
+      if fates.get(outlet) is some(:filled(time)) { first is some(found) and found.time <= time }
+    }
 }

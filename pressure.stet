@@ -13,8 +13,15 @@ pub data CurvePoint { filled: Int, pressure: Int, peak: Int }
 pub data Burst { start: Size, end: Size, pressure: Int, volume: Int }
 
 internal fn pressure_curve(steps: [Step], volumes: [Volumes]) -> List<CurvePoint> {
+  proved require volumes.size == steps.size + 1
+  claim is_curve_of(steps, volumes, result)
+
   var curve = List<CurvePoint>(), peak = Int.min_value()
   for index, step in steps {
+    invariant curve.size == index
+      and every done, point in curve { is_point_of(steps, volumes, done, point) }
+    invariant peak == if index == 0 { Int.min_value() } else { curve[index - 1].peak }
+
     peak = max(peak, step.pressure)
     curve.push(CurvePoint { filled: volumes[index + 1].filled, pressure: step.pressure, peak })
   }
@@ -23,8 +30,16 @@ internal fn pressure_curve(steps: [Step], volumes: [Volumes]) -> List<CurvePoint
 }
 
 internal fn find_bursts(steps: [Step], volumes: [Volumes]) -> List<Burst> {
+  proved require volumes.size == steps.size + 1
+  claim are_bursts_of(steps, volumes, result)
+
   var bursts = List<Burst>(), start = 0
   while start < steps.size {
+    invariant start <= steps.size and divide_steps(bursts, start)
+    invariant every burst in bursts { is_burst_of(steps, volumes, burst) }
+    invariant start == steps.size
+      or every earlier in 0..start { steps[earlier].pressure < steps[start].pressure }
+
     pressure = steps[start].pressure
     var end = start + 1
     while end < steps.size and steps[end].pressure <= pressure { end += 1 }
@@ -33,4 +48,39 @@ internal fn find_bursts(steps: [Step], volumes: [Volumes]) -> List<Burst> {
   }
 
   bursts
+}
+
+internal spec fn is_curve_of(steps: [Step], volumes: [Volumes], curve: [CurvePoint]) -> Bool {
+  curve.size == steps.size
+    and every index, point in curve { is_point_of(steps, volumes, index, point) }
+}
+
+spec fn is_point_of(steps: [Step], volumes: [Volumes], index: Int, point: CurvePoint) -> Bool {
+  0 <= index < steps.size
+    and volumes.size == steps.size + 1
+    and point.filled == volumes[index + 1].filled
+    and point.pressure == steps[index].pressure
+    and (every earlier in 0..=index { steps[earlier].pressure <= point.peak })
+    and any earlier in 0..=index { steps[earlier].pressure == point.peak }
+}
+
+internal spec fn are_bursts_of(steps: [Step], volumes: [Volumes], bursts: [Burst]) -> Bool {
+  divide_steps(bursts, steps.size) and every burst in bursts { is_burst_of(steps, volumes, burst) }
+}
+
+// The bursts follow one another from time 0 to `end`, with no gap and no overlap.
+spec fn divide_steps(bursts: [Burst], end: Int) -> Bool {
+  if bursts.size == 0 { return end == 0 }
+  bursts[0].start == 0
+    and bursts[bursts.size - 1].end == end
+    and every index in 1..bursts.size { bursts[index].start == bursts[index - 1].end }
+}
+
+spec fn is_burst_of(steps: [Step], volumes: [Volumes], burst: Burst) -> Bool {
+  burst.start < burst.end <= steps.size
+    and volumes.size == steps.size + 1
+    and burst.pressure == steps[burst.start].pressure
+    and burst.volume == volumes[burst.end].filled - volumes[burst.start].filled
+    and (every earlier in 0..burst.start { steps[earlier].pressure < burst.pressure })
+    and every inside in burst.start..burst.end { steps[inside].pressure <= burst.pressure }
 }
