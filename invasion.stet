@@ -58,6 +58,7 @@ pub fn invade(network: Network) -> Invasion fails InvalidNetwork {
       and rules.fills_no_space_twice(network, result.steps)
       and result.volumes.size == result.steps.size + 1
       and rules.accounts_for_volume(network, result.fates, result.volumes)
+      and pockets.hold_the_trapped_air(network.spaces, result.fates, result.pockets)
       and is_first_breakthrough(network.outlets, result.fates, result.breakthrough)
       and pressure.is_curve_of(result.steps, result.volumes, result.curve)
       and pressure.are_bursts_of(result.steps, result.volumes, result.bursts)
@@ -68,7 +69,7 @@ pub fn invade(network: Network) -> Invasion fails InvalidNetwork {
   trapping.History { steps, fates } = trapping.trap_air(network, links, front.sweep(network, links))
   volumes = volumes_over_time(network, fates, steps.size)
   Invasion {
-    pockets: find_pockets(network.spaces, links, fates),
+    pockets: find_pockets(network, links, fates),
     curve: pressure_curve(steps, volumes),
     bursts: find_bursts(steps, volumes),
     breakthrough: first_breakthrough(network.outlets, fates),
