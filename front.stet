@@ -49,6 +49,7 @@ internal fn sweep(network: Network, links: Links) -> Sweep {
 
   var steps = List<Step>()
   loop {
+    decreases (wet_at.count(time => time == end_of_time), front.candidates.size)
     invariant is_record(network, steps, wet_at)
     invariant takes_easiest(network, steps, wet_at)
     invariant front.is_sound(network, wet_at)

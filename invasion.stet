@@ -48,6 +48,8 @@ pub data Invasion {
 
 // Lets the water in, and follows it until no passage is eligible.
 pub fn invade(network: Network) -> Invasion fails InvalidNetwork {
+  claim never panics
+  claim terminates
   claim succeeds == network.is_valid()
   claim if succeeds {
     rules.fills_by_steps(network, result.steps, result.fates)

@@ -105,8 +105,8 @@ internal fn Network.links(self) -> Links {
 // The claims are written in terms of these definitions, which are never compiled.
 
 internal spec fn Network.is_valid(self) -> Bool {
-  @spaces.size <= max_count
-    and @passages.size <= max_count
+  @spaces.size <= 1 << 30
+    and @passages.size <= 1 << 30
     and (every space in @spaces { space.volume >= 0 })
     and fits_int(@total_volume())
     and (every index, passage in @passages {

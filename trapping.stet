@@ -129,6 +129,7 @@ fn reopen(
   open_until[vent] = time
   var pending: List<Size> = [vent]
   while pending.pop() is some(space) {
+    decreases pending.size + open_until.count(until => until == 0)
     invariant open_until[vent] == time
       and only_adds_marks(time, network, wet_at, old open_until, open_until)
     invariant every waiting in pending {
@@ -144,7 +145,9 @@ fn reopen(
     neighbors = links.successors(space)
     prove network.has_exits(space, links.out_edges(space), neighbors)
     prove is_vented(network, wet_at, space, time)
+    spec work = pending.size + open_until.count(until => until == 0)
     for index, next in neighbors {
+      invariant pending.size + open_until.count(until => until == 0) == work
       invariant open_until[vent] == time
         and only_adds_marks(time, network, wet_at, old open_until, open_until)
       invariant every waiting in pending {

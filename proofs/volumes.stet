@@ -11,6 +11,7 @@ spec fn volume_of_first(
   time: Int,
 ) -> Int {
   claim if count <= spaces.size and time < 0 and state != :open { result == 0 }
+  claim if every space in spaces { space.volume >= 0 } { result >= 0 }
 
   last = spaces.get(count - 1) else return 0
   volume_of_first(count - 1, state, spaces, fates, time)
