@@ -89,7 +89,6 @@ fn Front.extend(edit self, network: Network, links: Links, wet_at: [Int], from: 
 
   passages = links.out_edges(from)
   neighbors = links.successors(from)
-  prove network.has_exits(from, passages, neighbors)
   for index, to in neighbors {
     invariant @is_sound(network, wet_at)
     invariant every kept in (old self).candidates.items() { @candidates.items().has(kept) }

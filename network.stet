@@ -53,8 +53,6 @@ internal fn Network.check(self) fails InvalidNetwork {
 
   var total = 0
   for index, space in @spaces {
-    invariant total == @spaces[..index].sum(each_space => each_space.volume)
-
     if space.volume < 0 { fail :negative_volume(index) }
     total = total.checked_add(space.volume) else fail :volume_overflow
   }

@@ -17,7 +17,6 @@ internal fn find_pockets(network: Network, links: Links, fates: [Fate]) -> List<
 
   var pockets = List<Pocket>(), pocket_of = List.filled(fates.size, no_pocket)
   for space, fate in fates {
-    invariant pocket_of.size == fates.size
     invariant every other, label in pocket_of {
       label == no_pocket
         or (0 <= label < pockets.size and fates[other] == Fate.trapped(pockets[label].time))
@@ -63,15 +62,9 @@ fn label_pocket(edit pocket_of: [Int], links: Links, fates: [Fate], first: Size,
   var pending: List<Size> = [first]
   while pending.pop() is some(space) {
     decreases pending.size + pocket_of.count(other => other == no_pocket)
-    invariant pocket_of[first] == label
-      and only_labels(label, fates[first], fates, old pocket_of, pocket_of)
-    invariant every waiting in pending { waiting < fates.size }
 
     spec work = pending.size + pocket_of.count(other => other == no_pocket)
     for next in links.successors(space) {
-      invariant pocket_of[first] == label
-        and only_labels(label, fates[first], fates, old pocket_of, pocket_of)
-      invariant every waiting in pending { waiting < fates.size }
       invariant pending.size + pocket_of.count(other => other == no_pocket) == work
 
       if pocket_of[next] == no_pocket and fates[next] == fates[first] {

@@ -1,4 +1,4 @@
-// The rules of SPEC.md, in terms of what a caller can see: the network, the steps and the fates.
+// The rules of SPEC.md, in terms of what a caller can see: the network and the invasion's fields.
 // `invade` claims each of them. They're only for proofs, and are never compiled.
 
 import ./front { Step }

@@ -41,6 +41,8 @@ internal fn trap_air(network: Network, links: Links, sweep: Sweep) -> History {
 
   // `real_time` turns a time in the sweep into one that counts only the steps that are kept.
   var steps = List<Step>(), real_time: List<Size> = [0]
+
+  // Only for the proof: where each of `steps` is in the sweep.
   spec var kept: List<Int> = []
   for index, step in sweep.steps {
     invariant real_time.size == index + 1
@@ -136,15 +138,7 @@ fn reopen(
       waiting < wet_at.size and open_until[waiting] != (old open_until)[waiting]
     }
 
-    invariant every other in 0..wet_at.size {
-      open_until[other] == (old open_until)[other]
-        or pending.has(other)
-        or has_marked_neighbors(time, network, wet_at, open_until, other)
-    }
-
     neighbors = links.successors(space)
-    prove network.has_exits(space, links.out_edges(space), neighbors)
-    prove is_vented(network, wet_at, space, time)
     spec work = pending.size + open_until.count(until => until == 0)
     for index, next in neighbors {
       invariant pending.size + open_until.count(until => until == 0) == work

@@ -219,10 +219,10 @@ proof fn renumbering_keeps_rules(
   claim rules.has_nothing_eligible(network, fates, steps.size)
   claim rules.traps_just_cut_off_air(network, steps, fates)
 
+  // Each real time matches the time in the sweep just before the next step that's kept, or else the
+  // sweep's end. The rest of the proof carries the sweep's facts across at those times.
   prove every time in 0..=steps.size {
     is_same_moment(sweep, open_until, kept.get(time) else sweep.steps.size, fates, time)
-  } by {
-    moments_match(network, sweep, open_until, real_time, kept, steps, fates, time)
   }
 
   prove every time, step in steps {
@@ -239,35 +239,9 @@ proof fn renumbering_keeps_rules(
   } by {
     open_is_way_out(network, sweep, open_until, kept.get(time) else sweep.steps.size, fates, time)
   }
-
-  nothing_is_left(network, sweep, open_until, fates, steps.size)
 }
 
-proof fn moments_match(
-  network: Network,
-  sweep: Sweep,
-  open_until: [Int],
-  real_time: [Size],
-  kept: [Int],
-  steps: [Step],
-  fates: [Fate],
-  time: Int,
-) {
-  require is_record(network, sweep.steps, sweep.wet_at),
-    are_marks_sound(1, network, sweep, open_until)
-  require real_time.size == sweep.steps.size + 1,
-    is_renumbering(sweep, open_until, real_time, kept, steps)
-  require fates.size == open_until.size, 0 <= time <= steps.size
-  require are_fates_of(sweep, open_until, real_time, fates)
-  claim is_same_moment(sweep, open_until, kept.get(time) else sweep.steps.size, fates, time)
-
-  sweep_time = kept.get(time) else sweep.steps.size
-  prove real_time[sweep_time] == time
-  prove every until in open_until {
-    until == end_of_time or (until <= sweep_time) == (real_time[until] <= time)
-  }
-}
-
+// A step that's kept was the easiest into any dry space, so it's the easiest into an open one.
 proof fn kept_step_is_easiest(
   network: Network,
   sweep: Sweep,
@@ -284,22 +258,6 @@ proof fn kept_step_is_easiest(
   spec step = sweep.steps[index]
   claim rules.is_eligible(network, fates, time, step.passage, step.from, step.to)
   claim rules.is_easiest(network, fates, time, step)
-
-  prove network.joins(step.passage, step.to, step.from)
-  prove open_until[step.from] == sweep.wet_at[step.from]
-}
-
-proof fn nothing_is_left(
-  network: Network,
-  sweep: Sweep,
-  open_until: [Int],
-  fates: [Fate],
-  time: Int,
-) {
-  require is_record(network, sweep.steps, sweep.wet_at), is_finished(network, sweep.wet_at)
-  require are_marks_sound(1, network, sweep, open_until)
-  require is_same_moment(sweep, open_until, sweep.steps.size, fates, time)
-  claim rules.has_nothing_eligible(network, fates, time)
 }
 
 proof fn open_is_way_out(
@@ -318,12 +276,6 @@ proof fn open_is_way_out(
   }
 
   prove every space in 0..fates.size {
-    if sweep_time < open_until[space] { rules.has_way_out(network, fates, space, time) }
-  } by {
-    vented_has_way_out(network, sweep.wet_at, space, open_until[space], fates, time)
-  }
-
-  prove every space in 0..fates.size {
     if rules.has_way_out(network, fates, space, time) { sweep_time < open_until[space] }
   } by {
     prove every route: Route {
@@ -335,22 +287,6 @@ proof fn open_is_way_out(
       dry_route_is_open(network, sweep, open_until, sweep_time, route, space, route.stops.size - 1)
     }
   }
-}
-
-proof fn vented_has_way_out(
-  network: Network,
-  wet_at: [Int],
-  space: Int,
-  until: Int,
-  fates: [Fate],
-  time: Int,
-) {
-  require is_vented(network, wet_at, space, until), wet_at.size == network.spaces.size
-  require every stop in 0..wet_at.size {
-    wet_at[stop] < until or not rules.is_in(:filled, fates, stop, time)
-  }
-
-  claim rules.has_way_out(network, fates, space, time)
 }
 
 // Openness spreads from the outlet along a route that has no real water in it.
