@@ -1,2 +1,94 @@
 # invasion
-Grows fingers of fluid through any network by invasion percolation. SPEC.md says what it's to do.
+A Stet package that grows fingers of fluid through any network by invasion percolation. Water starts
+in the inlets and always takes the easiest passage next, as long as the air behind that passage can
+still get to an outlet. You get back the filling order, the trapped pockets, the bursts, the moment of
+breakthrough and a curve of pressure against filled volume.
+
+Add it to a project with `stet add PATH/TO/THIS/FOLDER seep/invasion`, and then:
+
+```stet
+import seep/invasion { Network, Passage, Space, invade }
+
+// inlet 0 -- 1 -- 2 outlet
+//            |
+//            3
+fn main() {
+  run = invade(Network {
+    spaces: [Space { volume: 1 }, Space { volume: 20 }, Space { volume: 3 }, Space { volume: 7 }],
+    passages: [
+      Passage { a: 0, b: 1, resistance: 50 },
+      Passage { a: 1, b: 2, resistance: 80 },
+      Passage { a: 1, b: 3, resistance: 10 },
+    ],
+    inlets: [0],
+    outlets: [2],
+  })
+
+  for point in run.curve { Console.print("pressure {point.pressure} fills {point.filled}") }
+  for pocket in run.pockets { Console.print("{pocket.spaces} trapped at time {pocket.time}") }
+  if run.breakthrough is some(breakthrough) {
+    volumes = run.volumes[breakthrough.time]
+    Console.print("breakthrough at time {breakthrough.time}, with {volumes.trapped} trapped")
+  }
+}
+```
+```text
+pressure 50 fills 21
+pressure 80 fills 24
+[3] trapped at time 1
+breakthrough at time 2, with 7 trapped
+```
+Space 3 has the easiest passage of all, but its air has nowhere to go once space 1 is full.
+
+For something larger, demo/main.stet draws a slab of stone with and without gravity. Build it with
+`stet build demo/main.stet -o tmp/demo`, and run `tmp/demo`.
+
+## What you give it
+- **Spaces and passages** are known by their positions in your lists. A passage works both ways.
+- **Every number is an Int,** so that sums and ties are exact. Choose units that are fine enough,
+  such as cubic micrometers and millipascals. Resistances, heights and gravity may be negative.
+- **Inlets** are full from the start. **Outlets** let air out until they fill.
+- **Gravity** is optional. A step needs the pressure `resistance + gravity * height`, with the height
+  of the space that it fills. So a positive `gravity` draws the water down, and a negative one suits
+  a fluid that floats. Of equally easy passages, the one that's listed first wins.
+
+`invade` fails with an `InvalidNetwork` that says why if a volume is negative, a space that's named
+doesn't exist, the total volume or a pressure doesn't fit in an Int, or there are more than 2^30
+spaces or passages.
+
+## What you get back
+A *time* is a number of steps, so time 0 is the start. The water goes on past breakthrough until no
+passage is eligible, but you can read off any earlier time, as the demo does.
+
+| Field | What it holds |
+|-|-|
+| `steps` | The filling order. Each step has its `passage`, the spaces that it went `from` and `to`, and its `pressure`. `steps[..time]` are those taken by `time`. |
+| `fates` | For each space, `:filled(time)`, `:trapped(time)` or `:open`. `fates[space].state_at(time)` is its state at any time. |
+| `pockets` | Each connected body of trapped air, with its `spaces`, its `volume` and the `time` that it was sealed. The earliest come first. |
+| `volumes` | For each time, the `filled`, `trapped` and `open` volume. |
+| `curve` | For each step, the volume `filled` after it, the `pressure` that it needed and the `peak` pressure so far. |
+| `bursts` | Each rush of `steps[start..end]` that follows a new peak, with its `pressure` and `volume`. |
+| `breakthrough` | The `time` at which water first reaches an outlet, and which `outlet`. It's none if that never happens. |
+
+The work grows as n log n with the size of the network. A million spaces take just over 1 s as a
+square lattice, and about 2.5 s as a cubic one.
+
+## What's proved
+For every network:
+- Each step takes the easiest passage from water to open air, with ties as above, and the water only
+  stops when there's none left. Nothing else fills a space, and no space fills twice.
+- At every time, a space is open exactly when a route with no water in it leads to an outlet. One
+  that has lost every such route is never filled afterward.
+- At every time, the filled, trapped and open volumes are the sums of the spaces in those states, and
+  they add up to the total.
+- Breakthrough is the first time that any outlet is filled, and the curve and the bursts are as
+  described above, with each step in just one burst.
+- Each trapped space is in just one pocket, whose time and volume are right, and pockets hold nothing
+  else.
+- `invade` refuses just the networks that are listed above. It always ends, and never panics, though
+  it can run out of memory.
+
+These are only tested: that each pocket is one whole connected body, the order of the pockets, which
+outlet is named when several are inlets, and which reason a refusal gives. The tests compare every
+field with a slow, literal model of the spec, and check that large lattices break through at the
+known percolation thresholds.
