@@ -51,6 +51,7 @@ pub fn invade(network: Network) -> Invasion fails InvalidNetwork {
   claim never panics
   claim terminates
   claim succeeds == network.is_valid()
+  claim if fails reason { network.has_flaw(reason) }
   claim if succeeds {
     rules.fills_by_steps(network, result.steps, result.fates)
       and rules.always_takes_easiest(network, result.steps, result.fates)

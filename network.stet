@@ -48,12 +48,15 @@ InvalidNetwork is Shown {
 // Fails with the first thing that's wrong with the network.
 internal fn Network.check(self) fails InvalidNetwork {
   claim succeeds == @is_valid()
+  claim if fails reason { @has_flaw(reason) }
 
   if @spaces.size > max_count or @passages.size > max_count { fail :too_large }
 
+  // This comes before the sum, which a later negative volume could bring back into range.
+  if @spaces.find_where(space => space.volume < 0) is some(index) { fail :negative_volume(index) }
+
   var total = 0
-  for index, space in @spaces {
-    if space.volume < 0 { fail :negative_volume(index) }
+  for space in @spaces {
     total = total.checked_add(space.volume) else fail :volume_overflow
   }
 
@@ -115,6 +118,23 @@ internal spec fn Network.is_valid(self) -> Bool {
     })
     and (every inlet in @inlets { 0 <= inlet < @spaces.size })
     and every outlet in @outlets { 0 <= outlet < @spaces.size }
+}
+
+// The reason is true of the network, and the space or passage that it names has that flaw.
+internal spec fn Network.has_flaw(self, reason: InvalidNetwork) -> Bool {
+  match reason {
+    :too_large => @spaces.size > 1 << 30 or @passages.size > 1 << 30
+    :negative_volume(index) => @spaces.get(index) is some(space) and space.volume < 0
+    :volume_overflow => not fits_int(@total_volume())
+    :unknown_end(index) => @passages.get(index) is some(passage)
+      and (@spaces.get(passage.a) is none or @spaces.get(passage.b) is none)
+    :pressure_overflow(index) => @passages.get(index) is some(passage)
+      and @joins(index, passage.a, passage.b)
+      and not (fits_int(@exact_pressure(index, passage.a))
+        and fits_int(@exact_pressure(index, passage.b)))
+    :unknown_inlet(space) => @inlets.has(space) and @spaces.get(space) is none
+    :unknown_outlet(space) => @outlets.has(space) and @spaces.get(space) is none
+  }
 }
 
 internal spec fn Network.total_volume(self) -> Int { @spaces.sum(space => space.volume) }

@@ -37,6 +37,11 @@ test "volumes may be anything from zero to a total of the largest Int" {
   expect network.check() fails :negative_volume(1)
 }
 
+test "a negative volume isn't mistaken for a total that doesn't fit" {
+  spaces = [largest, 1, -5].map(volume => Space { volume })
+  expect Network { ..pair(), spaces }.check() fails :negative_volume(2)
+}
+
 test "gravity adds the weight of the water up to the space that's entered" {
   network = Network { ..pair(), gravity: 10 }
   expect network.pressure(0, 1) == 25 and network.pressure(0, 0) == 5
