@@ -33,3 +33,5 @@
 - With no inlets nothing fills. With no outlets, all but the inlets is trapped at time 0.
 - A passage whose pressure wouldn't fit in an Int, in either direction, is refused even if the water
   would never have come to it.
+- If a network has several flaws, the refusal names the first. It looks at the network's size, then
+  for a negative volume, then at the total volume, and then at each passage, inlet and outlet in turn.

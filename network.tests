@@ -56,4 +56,44 @@ test "a pressure is refused only if the whole sum doesn't fit" {
   expect network.pressure(0, 1) == largest
 }
 
-expect "{InvalidNetwork.negative_volume(3)}" == "space 3 has a negative volume"
+test "a pressure that doesn't fit is refused in either direction, even far from the water" {
+  (a, b) = each((0, 1), (1, 0))
+  (resistance, gravity) = each((largest - 1, 1), (Int.min_value() + 1, -1))
+  var network = Network { ..pair(), inlets: [], gravity }
+  network.passages.push(Passage { a, b, resistance })
+  expect network.check() fails :pressure_overflow(1)
+}
+
+test "of several flaws, the first is named: in the spaces, then passages, inlets and outlets" {
+  var network = Network {
+    spaces: [largest, 1, -1, -1].map(volume => Space { volume, height: 1 }),
+    passages: [Passage { a: 0, b: 1, resistance: largest }, Passage { a: 0, b: 9, resistance: 0 }],
+    inlets: [0, 8, 7],
+    outlets: [0, 6, 5],
+    gravity: 1,
+  }
+
+  expect network.check() fails :negative_volume(2)
+  network.spaces.truncate(2)
+  expect network.check() fails :volume_overflow
+  network.spaces[0].volume = 1
+  expect network.check() fails :pressure_overflow(0)
+  network.passages.reverse()
+  expect network.check() fails :unknown_end(0)
+  network.passages.clear()
+  expect network.check() fails :unknown_inlet(8)
+  network.inlets.clear()
+  expect network.check() fails :unknown_outlet(6)
+}
+
+fn message(reason: InvalidNetwork) -> Text { "{reason}" }
+
+test message {
+  :too_large            => "the network has more than 1073741824 spaces or passages"
+  :negative_volume(3)   => "space 3 has a negative volume"
+  :volume_overflow      => "the total volume doesn't fit in an Int"
+  :unknown_end(4)       => "passage 4 leads to a space that doesn't exist"
+  :pressure_overflow(5) => "the pressure to cross passage 5 doesn't fit in an Int"
+  :unknown_inlet(-6)    => "space -6 is an inlet, but doesn't exist"
+  :unknown_outlet(7)    => "space 7 is an outlet, but doesn't exist"
+}
