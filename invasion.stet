@@ -26,7 +26,8 @@ pub type Pocket = pockets.Pocket
 pub type CurvePoint = pressure.CurvePoint
 pub type Burst = pressure.Burst
 
-// The water first reaches an outlet at `time`.
+// The water first reaches an outlet at `time`. If several outlets are also inlets, `outlet` is the
+// first of them in the network's `outlets`.
 pub data Breakthrough { time: Size, outlet: Size }
 
 pub data Invasion {
@@ -97,10 +98,15 @@ fn first_breakthrough(outlets: [Int], fates: [Fate]) -> Breakthrough? {
   first
 }
 
-// The outlet is filled at that time, and no outlet is filled sooner. With none, no outlet ever is.
+// The outlet is the first in the list that's filled at that time, and no outlet is filled sooner.
+// With none, no outlet ever is.
 spec fn is_first_breakthrough(outlets: [Int], fates: [Fate], first: Breakthrough?) -> Bool {
   (if first is some(found) {
-    outlets.has(found.outlet) and fates.get(found.outlet) == Fate.filled(found.time)
+    any index, outlet in outlets {
+      outlet == found.outlet
+        and fates.get(outlet) == Fate.filled(found.time)
+        and every earlier in 0..index { fates.get(outlets[earlier]) != Fate.filled(found.time) }
+    }
   })
     and every outlet in outlets {
       if fates.get(outlet) is some(:filled(time)) { first is some(found) and found.time <= time }
