@@ -59,10 +59,12 @@ pub fn invade(network: Network) -> Invasion fails InvalidNetwork {
       and rules.has_nothing_eligible(network, result.fates, result.steps.size)
       and rules.traps_just_cut_off_air(network, result.steps, result.fates)
       and rules.spares_cut_off_air(network, result.steps, result.fates)
+      and rules.seals_neighbors_together(network, result.fates)
       and rules.fills_no_space_twice(network, result.steps)
       and result.volumes.size == result.steps.size + 1
       and rules.accounts_for_volume(network, result.fates, result.volumes)
       and pockets.hold_the_trapped_air(network.spaces, result.fates, result.pockets)
+      and pockets.are_whole(network, result.fates, result.pockets)
       and is_first_breakthrough(network.outlets, result.fates, result.breakthrough)
       and pressure.is_curve_of(result.steps, result.volumes, result.curve)
       and pressure.are_bursts_of(result.steps, result.volumes, result.bursts)
@@ -71,6 +73,7 @@ pub fn invade(network: Network) -> Invasion fails InvalidNetwork {
   network.check()
   links = network.links()
   trapping.History { steps, fates } = trapping.trap_air(network, links, front.sweep(network, links))
+  proof rules.neighbors_are_sealed_together(network, steps, fates)
   volumes = volumes_over_time(network, fates, steps.size)
   Invasion {
     pockets: find_pockets(network, links, fates),

@@ -1,6 +1,9 @@
 // Groups the trapped spaces into pockets.
 
+part proofs/pockets
+
 import ./network { Links, Network, Space }
+import ./rules
 import ./trapping { Fate }
 
 // A connected body of air that was sealed off at `time`. Its spaces are in ascending order.
@@ -13,7 +16,9 @@ internal fn find_pockets(network: Network, links: Links, fates: [Fate]) -> List<
   proved require network.is_valid()
     and network.has_links(links)
     and fates.size == network.spaces.size
+  proved require rules.seals_neighbors_together(network, fates)
   claim hold_the_trapped_air(network.spaces, fates, result)
+  claim are_whole(network, fates, result)
 
   var pockets = List<Pocket>(), pocket_of = List.filled(fates.size, no_pocket)
   for space, fate in fates {
@@ -22,6 +27,7 @@ internal fn find_pockets(network: Network, links: Links, fates: [Fate]) -> List<
         or (0 <= label < pockets.size and fates[other] == Fate.trapped(pockets[label].time))
     }
 
+    invariant neighbors_share_labels(network, fates, pocket_of)
     invariant every pocket in pockets { pocket.is_sound(network.spaces, fates) }
     invariant every pocket in pockets {
       pocket.volume <= network.spaces[..space].sum(done => done.volume)
@@ -38,7 +44,7 @@ internal fn find_pockets(network: Network, links: Links, fates: [Fate]) -> List<
 
     :trapped(time) = fate else continue
     if pocket_of[space] == no_pocket {
-      label_pocket(edit pocket_of, links, fates, space, pockets.size)
+      label_pocket(edit pocket_of, proof_only(network), links, fates, space, pockets.size)
       pockets.push(Pocket { time, spaces: [], volume: 0 })
     }
 
@@ -47,25 +53,53 @@ internal fn find_pockets(network: Network, links: Links, fates: [Fate]) -> List<
     pocket.volume += network.spaces[space].volume
   }
 
+  prove are_whole(network, fates, pockets)
   pockets.sort_by_int(pocket => pocket.time)
   pockets
 }
 
 // Labels `first`, and every space that was trapped along with it.
-fn label_pocket(edit pocket_of: [Int], links: Links, fates: [Fate], first: Size, label: Size) {
-  proved require pocket_of.size == fates.size and links.graph.node_count == fates.size
+fn label_pocket(
+  edit pocket_of: [Int],
+  network: ProofOnly<Network>,
+  links: Links,
+  fates: [Fate],
+  first: Size,
+  label: Size,
+) {
+  proved require network.has_links(links) and neighbors_share_labels(network, fates, pocket_of)
   proved require first < fates.size and pocket_of[first] == no_pocket
   claim pocket_of[first] == label
     and only_labels(label, fates[first], fates, old pocket_of, pocket_of)
+  claim neighbors_share_labels(network, fates, pocket_of)
 
   pocket_of[first] = label
   var pending: List<Size> = [first]
   while pending.pop() is some(space) {
     decreases pending.size + pocket_of.count(other => other == no_pocket)
+    invariant is_searching(first, label, fates, old pocket_of, pocket_of, pending)
+    invariant every other in 0..fates.size {
+      pocket_of[other] == (old pocket_of)[other]
+        or pending.has(other)
+        or has_labeled_neighbors(network, fates, pocket_of, other)
+    }
 
+    neighbors = links.successors(space)
+    prove network.has_exits(space, links.out_edges(space), neighbors)
     spec work = pending.size + pocket_of.count(other => other == no_pocket)
-    for next in links.successors(space) {
+    for index, next in neighbors {
       invariant pending.size + pocket_of.count(other => other == no_pocket) == work
+      invariant is_searching(first, label, fates, old pocket_of, pocket_of, pending)
+      invariant every other in 0..fates.size {
+        other == space
+          or pocket_of[other] == (old pocket_of)[other]
+          or pending.has(other)
+          or has_labeled_neighbors(network, fates, pocket_of, other)
+      }
+
+      invariant every done in 0..index {
+        pocket_of[neighbors[done]] != no_pocket or fates[neighbors[done]] != fates[first]
+      }
 
       if pocket_of[next] == no_pocket and fates[next] == fates[first] {
         pocket_of[next] = label
@@ -90,8 +124,18 @@ spec fn Pocket.is_sound(self, spaces: [Space], fates: [Fate]) -> Bool {
     and @volume == @spaces.sum(member => spaces.get(member)?.volume else 0)
 }
 
-spec fn only_labels(label: Int, fate: Fate, fates: [Fate], before: [Int], after: [Int]) -> Bool {
-  before.size == fates.size and after.size == fates.size and every space, now in after {
-    now == before[space] or (before[space] == no_pocket and now == label and fates[space] == fate)
+// From the moment that a pocket is sealed, each passage out of it leads to water. So no body of air
+// is split between pockets.
+internal spec fn are_whole(network: Network, fates: [Fate], pockets: [Pocket]) -> Bool {
+  every pocket in pockets { pocket.is_whole(network, fates) }
+}
+
+spec fn Pocket.is_whole(self, network: Network, fates: [Fate]) -> Bool {
+  every member in @spaces {
+    every passage: Int, next: Int {
+      if network.joins(passage, member, next) {
+        @spaces.has(next) or rules.is_in(:filled, fates, next, @time)
+      }
+    }
   }
 }

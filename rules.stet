@@ -1,6 +1,8 @@
 // The rules of SPEC.md, in terms of what a caller can see: the network and the invasion's fields.
 // `invade` claims each of them. They're only for proofs, and are never compiled.
 
+part proofs/rules
+
 import ./front { Step }
 import ./network { Network, Route, Space }
 import ./trapping { Fate, State }
@@ -72,6 +74,15 @@ internal spec fn traps_just_cut_off_air(network: Network, steps: [Step], fates: 
 internal spec fn spares_cut_off_air(network: Network, steps: [Step], fates: [Fate]) -> Bool {
   every later, step in steps {
     every time in 0..=later { has_way_out(network, fates, step.to, time) }
+  }
+}
+
+// When a space is trapped, each of its neighbors is trapped along with it, or else holds water.
+internal spec fn seals_neighbors_together(network: Network, fates: [Fate]) -> Bool {
+  every passage: Int, from: Int, to: Int {
+    if network.joins(passage, from, to) and fates.get(from) is some(:trapped(time)) {
+      fates.get(to) == fates.get(from) or is_in(:filled, fates, to, time)
+    }
   }
 }
 

@@ -1,0 +1,48 @@
+// Why one rule follows from the others.
+
+part of rules
+
+// If two neighbors were dry and only one was open, the other would have a way out through it.
+internal proof fn neighbors_are_sealed_together(network: Network, steps: [Step], fates: [Fate]) {
+  require fills_by_steps(network, steps, fates), traps_just_cut_off_air(network, steps, fates)
+  claim seals_neighbors_together(network, fates)
+
+  prove every passage: Int, from: Int, to: Int {
+    if network.joins(passage, from, to) and fates.get(from) is some(:trapped(time)) {
+      fates.get(to) == fates.get(from) or is_in(:filled, fates, to, time)
+    }
+  } by {
+    if fates[from] is :trapped(time) { way_out_spreads(network, fates, passage, to, from, time) }
+    if fates[to] is :trapped(time) { way_out_spreads(network, fates, passage, from, to, time) }
+  }
+}
+
+proof fn way_out_spreads(
+  network: Network,
+  fates: [Fate],
+  passage: Int,
+  from: Int,
+  to: Int,
+  time: Int,
+) {
+  require network.joins(passage, from, to)
+  claim if has_way_out(network, fates, from, time) and not is_in(:filled, fates, to, time) {
+    has_way_out(network, fates, to, time)
+  }
+
+  prove every route: Route {
+    if network.is_route(route, from)
+        and (every stop in route.stops { not is_in(:filled, fates, stop, time) })
+        and not is_in(:filled, fates, to, time) {
+      has_way_out(network, fates, to, time)
+    }
+  } by {
+    route_is_way_out(network, fates, Route { stops: route.stops + [to] }, to, time)
+  }
+}
+
+proof fn route_is_way_out(network: Network, fates: [Fate], route: Route, space: Int, time: Int) {
+  require network.is_route(route, space)
+  require every stop in route.stops { not is_in(:filled, fates, stop, time) }
+  claim has_way_out(network, fates, space, time)
+}
