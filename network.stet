@@ -149,11 +149,16 @@ internal spec fn Network.joins(self, passage: Int, from: Int, to: Int) -> Bool {
 
 internal spec data Route { stops: List<Int> }
 
-// Whether `route` is a chain of spaces, joined by passages, that leads from an outlet to `space`.
+// Whether `route` leads from an outlet to `space`.
 internal spec fn Network.is_route(self, route: Route, space: Int) -> Bool {
+  route.stops.size > 0 and @outlets.has(route.stops[0]) and @connects(route, route.stops[0], space)
+}
+
+// Whether `route` is a chain of spaces, joined by passages, that leads from one space to another.
+internal spec fn Network.connects(self, route: Route, from: Int, to: Int) -> Bool {
   route.stops.size > 0
-    and @outlets.has(route.stops[0])
-    and route.stops[route.stops.size - 1] == space
+    and route.stops[0] == from
+    and route.stops[route.stops.size - 1] == to
     and (every stop in route.stops { 0 <= stop < @spaces.size })
     and every index in 1..route.stops.size {
       any passage: Int { @joins(passage, route.stops[index - 1], route.stops[index]) }

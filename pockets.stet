@@ -2,7 +2,7 @@
 
 part proofs/pockets
 
-import ./network { Links, Network, Space }
+import ./network { Links, Network, Route, Space }
 import ./rules
 import ./trapping { Fate }
 
@@ -19,6 +19,7 @@ internal fn find_pockets(network: Network, links: Links, fates: [Fate]) -> List<
   proved require rules.seals_neighbors_together(network, fates)
   claim hold_the_trapped_air(network.spaces, fates, result)
   claim are_whole(network, fates, result)
+  claim are_connected(network, fates, result)
 
   var pockets = List<Pocket>(), pocket_of = List.filled(fates.size, no_pocket)
   for space, fate in fates {
@@ -29,6 +30,10 @@ internal fn find_pockets(network: Network, links: Links, fates: [Fate]) -> List<
 
     invariant neighbors_share_labels(network, fates, pocket_of)
     invariant every pocket in pockets { pocket.is_sound(network.spaces, fates) }
+    invariant every other, label in pocket_of {
+      label == no_pocket or is_reachable(network, fates, pockets[label].spaces[0], other)
+    }
+
     invariant every pocket in pockets {
       pocket.volume <= network.spaces[..space].sum(done => done.volume)
     }
@@ -54,6 +59,7 @@ internal fn find_pockets(network: Network, links: Links, fates: [Fate]) -> List<
   }
 
   prove are_whole(network, fates, pockets)
+  prove are_connected(network, fates, pockets)
   pockets.sort_by_int(pocket => pocket.time)
   pockets
 }
@@ -70,14 +76,15 @@ fn label_pocket(
   proved require network.has_links(links) and neighbors_share_labels(network, fates, pocket_of)
   proved require first < fates.size and pocket_of[first] == no_pocket
   claim pocket_of[first] == label
-    and only_labels(label, fates[first], fates, old pocket_of, pocket_of)
+    and only_labels(network, first, label, fates, old pocket_of, pocket_of)
   claim neighbors_share_labels(network, fates, pocket_of)
 
+  proof route_reaches(network, fates, Route { stops: [first] }, first, first)
   pocket_of[first] = label
   var pending: List<Size> = [first]
   while pending.pop() is some(space) {
     decreases pending.size + pocket_of.count(other => other == no_pocket)
-    invariant is_searching(first, label, fates, old pocket_of, pocket_of, pending)
+    invariant is_searching(network, first, label, fates, old pocket_of, pocket_of, pending)
     invariant every other in 0..fates.size {
       pocket_of[other] == (old pocket_of)[other]
         or pending.has(other)
@@ -89,7 +96,7 @@ fn label_pocket(
     spec work = pending.size + pocket_of.count(other => other == no_pocket)
     for index, next in neighbors {
       invariant pending.size + pocket_of.count(other => other == no_pocket) == work
-      invariant is_searching(first, label, fates, old pocket_of, pocket_of, pending)
+      invariant is_searching(network, first, label, fates, old pocket_of, pocket_of, pending)
       invariant every other in 0..fates.size {
         other == space
           or pocket_of[other] == (old pocket_of)[other]
@@ -102,6 +109,7 @@ fn label_pocket(
       }
 
       if pocket_of[next] == no_pocket and fates[next] == fates[first] {
+        proof reach_spreads(network, fates, first, links.out_edges(space)[index], space, next)
         pocket_of[next] = label
         pending.push(next)
       }
@@ -137,5 +145,24 @@ spec fn Pocket.is_whole(self, network: Network, fates: [Fate]) -> Bool {
         @spaces.has(next) or rules.is_in(:filled, fates, next, @time)
       }
     }
+  }
+}
+
+// Air can get from a pocket's first space to each of its others. So no pocket holds two bodies of
+// air, even if the same step sealed both.
+internal spec fn are_connected(network: Network, fates: [Fate], pockets: [Pocket]) -> Bool {
+  every pocket in pockets { pocket.is_connected(network, fates) }
+}
+
+spec fn Pocket.is_connected(self, network: Network, fates: [Fate]) -> Bool {
+  every member in @spaces { is_reachable(network, fates, @spaces[0], member) }
+}
+
+// Some route leads from one space to the other, through spaces that all have the same fate.
+spec fn is_reachable(network: Network, fates: [Fate], from: Int, to: Int) -> Bool {
+  opaque
+  any route: Route {
+    network.connects(route, from, to)
+      and every stop in route.stops { fates.get(stop) == fates.get(from) }
   }
 }

@@ -2,9 +2,21 @@
 
 part of pockets
 
-spec fn only_labels(label: Int, fate: Fate, fates: [Fate], before: [Int], after: [Int]) -> Bool {
+// Each space is as it was, or else has gained the label and can be reached from `first`.
+spec fn only_labels(
+  network: Network,
+  first: Int,
+  label: Int,
+  fates: [Fate],
+  before: [Int],
+  after: [Int],
+) -> Bool {
   before.size == fates.size and after.size == fates.size and every space, now in after {
-    now == before[space] or (before[space] == no_pocket and now == label and fates[space] == fate)
+    now == before[space]
+      or (before[space] == no_pocket
+        and now == label
+        and fates.get(space) == fates.get(first)
+        and is_reachable(network, fates, first, space))
   }
 }
 
@@ -35,6 +47,7 @@ spec fn has_labeled_neighbors(
 
 // The search from `first` is under way, and it has labeled each space that's pending.
 spec fn is_searching(
+  network: Network,
   first: Int,
   label: Int,
   fates: [Fate],
@@ -43,7 +56,34 @@ spec fn is_searching(
   pending: [Size],
 ) -> Bool {
   after.get(first) == label
-    and fates.get(first) is some(fate)
-    and only_labels(label, fate, fates, before, after)
+    and only_labels(network, first, label, fates, before, after)
     and every waiting in pending { waiting < fates.size and after[waiting] != before[waiting] }
+}
+
+proof fn reach_spreads(
+  network: Network,
+  fates: [Fate],
+  first: Int,
+  passage: Int,
+  from: Int,
+  to: Int,
+) {
+  require is_reachable(network, fates, first, from)
+  require network.joins(passage, from, to), fates.get(to) == fates.get(first)
+  claim is_reachable(network, fates, first, to)
+
+  prove every route: Route {
+    if network.connects(route, first, from)
+        and (every stop in route.stops { fates.get(stop) == fates.get(first) }) {
+      is_reachable(network, fates, first, to)
+    }
+  } by {
+    route_reaches(network, fates, Route { stops: route.stops + [to] }, first, to)
+  }
+}
+
+proof fn route_reaches(network: Network, fates: [Fate], route: Route, from: Int, to: Int) {
+  require network.connects(route, from, to)
+  require every stop in route.stops { fates.get(stop) == fates.get(from) }
+  claim is_reachable(network, fates, from, to)
 }
