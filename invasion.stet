@@ -66,6 +66,7 @@ pub fn invade(network: Network) -> Invasion fails InvalidNetwork {
       and pockets.hold_the_trapped_air(network.spaces, result.fates, result.pockets)
       and pockets.are_whole(network, result.fates, result.pockets)
       and pockets.are_connected(network, result.fates, result.pockets)
+      and pockets.are_in_order(result.pockets)
       and is_first_breakthrough(network.outlets, result.fates, result.breakthrough)
       and pressure.is_curve_of(result.steps, result.volumes, result.curve)
       and pressure.are_bursts_of(result.steps, result.volumes, result.bursts)

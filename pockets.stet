@@ -20,6 +20,7 @@ internal fn find_pockets(network: Network, links: Links, fates: [Fate]) -> List<
   claim hold_the_trapped_air(network.spaces, fates, result)
   claim are_whole(network, fates, result)
   claim are_connected(network, fates, result)
+  claim are_in_order(result)
 
   var pockets = List<Pocket>(), pocket_of = List.filled(fates.size, no_pocket)
   for space, fate in fates {
@@ -29,6 +30,10 @@ internal fn find_pockets(network: Network, links: Links, fates: [Fate]) -> List<
     }
 
     invariant neighbors_share_labels(network, fates, pocket_of)
+    invariant every later, pocket in pockets {
+      every earlier in 0..later { pockets[earlier].lowest() < pocket.lowest() }
+    }
+
     invariant every pocket in pockets { pocket.is_sound(network.spaces, fates) }
     invariant every other, label in pocket_of {
       label == no_pocket or is_reachable(network, fates, pockets[label].spaces[0], other)
@@ -60,6 +65,9 @@ internal fn find_pockets(network: Network, links: Links, fates: [Fate]) -> List<
 
   prove are_whole(network, fates, pockets)
   prove are_connected(network, fates, pockets)
+  prove hold_the_trapped_air(network.spaces, fates, pockets)
+
+  // The sort is stable, so pockets of the same time stay in the order of their lowest spaces.
   pockets.sort_by_int(pocket => pocket.time)
   pockets
 }
@@ -166,3 +174,14 @@ spec fn is_reachable(network: Network, fates: [Fate], from: Int, to: Int) -> Boo
       and every stop in route.stops { fates.get(stop) == fates.get(from) }
   }
 }
+
+// The pockets that were sealed first come first, and then those with the lowest spaces.
+internal spec fn are_in_order(pockets: [Pocket]) -> Bool {
+  every later, pocket in pockets {
+    every earlier in 0..later {
+      (pockets[earlier].time, pockets[earlier].lowest()) < (pocket.time, pocket.lowest())
+    }
+  }
+}
+
+spec fn Pocket.lowest(self) -> Int { @spaces.first() else 0 }
