@@ -89,3 +89,74 @@ fn worn_lattice(seed: Int) -> Network {
 test "worn lattices are invaded as the model says" {
   for seed in 0..200 { expect_same_as_model(worn_lattice(seed)) }
 }
+
+const least = Int.min_value()
+const greatest = Int.max_value()
+const small = [-2, -1, 0, 1, 2]
+const huge = [least, least + 1, least / 2, greatest / 2, greatest / 2 + 1, greatest - 1, greatest]
+
+// The square of 3_037_000_499 is the largest that fits in an Int.
+const roots = [-3_037_000_500, -3_037_000_499, 3_037_000_499, 3_037_000_500]
+
+fn pick(edit rng: random.Rng, choices: [Int]) -> Int { choices[rng.below(choices.size)] }
+
+// A worn lattice whose numbers are as large as a valid network's can be. Numbers that were drawn
+// separately would nearly always be refused.
+fn extreme_lattice(seed: Int) -> Network {
+  var rng = random.new(seed), network = worn_lattice(seed)
+  (gravities, heights) = match rng.below(3) {
+    0 => (huge[..], small[..])
+    1 => (small[..], huge[..])
+    else => (roots[..], roots[..])
+  }
+
+  // Most spaces are level, since few passages could join heights that are so far apart.
+  network.gravity = pick(edit rng, gravities)
+  level = pick(edit rng, heights)
+  var spare_volume = greatest
+  for edit space in network.spaces {
+    space.height = if rng.chance(0.7) { level } else { pick(edit rng, heights) }
+    space.volume = spare_volume / pick(edit rng, [2, 9, 100, 1 << 32, greatest])
+    spare_volume -= space.volume
+  }
+
+  network.spaces[rng.below(network.spaces.size)].volume += spare_volume
+
+  var passages = List<Passage>()
+  for passage in network.passages {
+    // These resistances fit in an Int, and so do their pressures in both directions.
+    (a, b) = (model.weight(network, passage.a), model.weight(network, passage.b))
+    low = Int.of(least - min(min(a, b), 0)) else continue
+    high = Int.of(greatest - max(max(a, b), 0)) else continue
+    if low > high { continue }
+    slack = min(i128(high) - low, rng.below(3))
+    resistance = Int(if rng.chance(0.5) { low + slack } else { high - slack })
+    passages.push(Passage { ..passage, resistance })
+  }
+
+  Network { ..network, passages }
+}
+
+test "lattices whose numbers are at the ends of an Int are invaded as the model says" (seed: Int) {
+  expect_same_as_model(extreme_lattice(seed))
+}
+
+test "those lattices really do take the water to the ends of an Int" {
+  var pressures = Set<Int>(), has_overflowing_weight = false, has_huge_pocket = false
+  for seed in 0..100 {
+    network = extreme_lattice(seed)
+    expect network.spaces.sum(space => space.volume) == greatest
+    expect_same_as_model(network)
+
+    run = invade(network)
+    for step in run.steps {
+      pressures.add(step.pressure)
+      if Int.of(model.weight(network, step.to)) is none { has_overflowing_weight = true }
+    }
+
+    if run.pockets.any(pocket => pocket.volume > greatest / 2) { has_huge_pocket = true }
+  }
+
+  expect pressures.has_all(Set.of([least, least + 1, greatest - 1, greatest]))
+  expect has_overflowing_weight and has_huge_pocket
+}

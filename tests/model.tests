@@ -28,13 +28,18 @@ fn eligible_steps(network: Network, states: [State]) -> List<Step> {
   for index, passage in network.passages {
     for (from, to) in [(passage.a, passage.b), (passage.b, passage.a)] {
       if states[from] == :filled and states[to] == :open {
-        pressure = passage.resistance + network.gravity * network.spaces[to].height
+        pressure = Int(passage.resistance + weight(network, to))
         steps.push(Step { passage: index, from, to, pressure })
       }
     }
   }
 
   steps
+}
+
+// What gravity adds to the pressure into a space. This may not fit in an Int even if the sum does.
+pub fn weight(network: Network, space: Int) -> i128 {
+  i128(network.gravity) * i128(network.spaces[space].height)
 }
 
 fn trap_cut_off_air(network: Network, edit states: [State]) {
