@@ -160,3 +160,43 @@ test "those lattices really do take the water to the ends of an Int" {
   expect pressures.has_all(Set.of([least, least + 1, greatest - 1, greatest]))
   expect has_overflowing_weight and has_huge_pocket
 }
+
+fn expect_same_outcome(network: Network) {
+  if model.flaws(network).first() is some(flaw) {
+    expect invade(network) fails flaw
+  } else {
+    expect_same_as_model(network)
+  }
+}
+
+test "any network at all is refused or invaded as the model says" (network: Network) {
+  expect_same_outcome(network)
+}
+
+test "every mix of extreme resistance, gravity and heights is refused or invaded as it should be" {
+  numbers = small[..] + huge
+  for resistance in numbers {
+    for gravity in numbers {
+      for inlet_height in numbers {
+        for outlet_height in numbers {
+          spaces = [inlet_height, outlet_height].map(height => Space { height })
+          passages = [Passage { a: 0, b: 1, resistance }]
+          expect_same_outcome(Network { spaces, passages, inlets: [0], outlets: [1], gravity })
+        }
+      }
+    }
+  }
+}
+
+test "every mix of extreme volumes is refused or invaded as it should be" {
+  numbers = small[..] + huge
+  passages = [Passage { a: 0, b: 1, resistance: 1 }]
+  for inlet in numbers {
+    for outlet in numbers {
+      for pocket in numbers {
+        spaces = [inlet, outlet, pocket].map(volume => Space { volume })
+        expect_same_outcome(Network { spaces, passages, inlets: [0], outlets: [1] })
+      }
+    }
+  }
+}

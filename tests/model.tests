@@ -1,7 +1,38 @@
 // A slow, literal reading of SPEC.md. It calls nothing in the package, and searches the whole
 // network for trapped air after every step.
 
-import invasion { Breakthrough, Burst, CurvePoint, Network, Pocket, State, Step, Volumes }
+import invasion {
+  Breakthrough, Burst, CurvePoint, InvalidNetwork, Network, Pocket, State, Step, Volumes,
+}
+
+// Everything that's wrong with a network that isn't too large, in the order that NOTES.md gives.
+pub fn flaws(network: Network) -> List<InvalidNetwork> {
+  var flaws = List<InvalidNetwork>(), total: i128 = 0
+  for index, space in network.spaces {
+    if space.volume < 0 { flaws.push(:negative_volume(index)) }
+    total += space.volume
+  }
+
+  if Int.of(total) is none { flaws.push(:volume_overflow) }
+  for index, passage in network.passages {
+    ends = [passage.a, passage.b]
+    if ends.any(end => network.spaces.get(end) is none) {
+      flaws.push(:unknown_end(index))
+    } else if ends.any(end => Int.of(passage.resistance + weight(network, end)) is none) {
+      flaws.push(:pressure_overflow(index))
+    }
+  }
+
+  for inlet in network.inlets {
+    if network.spaces.get(inlet) is none { flaws.push(:unknown_inlet(inlet)) }
+  }
+
+  for outlet in network.outlets {
+    if network.spaces.get(outlet) is none { flaws.push(:unknown_outlet(outlet)) }
+  }
+
+  flaws
+}
 
 // `states` has the state of every space at time 0, and then after each step.
 pub data Replay { steps: List<Step>, states: List<List<State>> }
