@@ -16,7 +16,12 @@ pub type State = filled | trapped | open
 // How a space ends up, and from what time. A time is the number of steps that have been taken.
 pub type Fate = filled(time: Size) | trapped(time: Size) | open
 
+// A space is open until the time of its fate, and never changes after that.
 pub fn Fate.state_at(self, time: Int) -> State {
+  // The rules are all written in terms of this function, so a slip here would change them too.
+  claim (result == :filled) == (self is :filled(since) and time >= since)
+  claim (result == :trapped) == (self is :trapped(since) and time >= since)
+
   match self {
     :filled(since) if since <= time => :filled
     :trapped(since) if since <= time => :trapped
