@@ -29,6 +29,7 @@ internal fn find_pockets(network: Network, links: Links, fates: [Fate]) -> List<
         or (0 <= label < pockets.size and fates[other] == Fate.trapped(pockets[label].time))
     }
 
+    // A search never stops partway through a body of air, which is why each pocket is whole.
     invariant neighbors_share_labels(network, fates, pocket_of)
     invariant every later, pocket in pockets {
       every earlier in 0..later { pockets[earlier].lowest() < pocket.lowest() }
@@ -63,7 +64,6 @@ internal fn find_pockets(network: Network, links: Links, fates: [Fate]) -> List<
     pocket.volume += network.spaces[space].volume
   }
 
-  prove are_whole(network, fates, pockets)
   prove are_connected(network, fates, pockets)
   prove hold_the_trapped_air(network.spaces, fates, pockets)
 

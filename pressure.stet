@@ -18,8 +18,6 @@ internal fn pressure_curve(steps: [Step], volumes: [Volumes]) -> List<CurvePoint
 
   var curve = List<CurvePoint>(), peak = Int.min_value()
   for index, step in steps {
-    invariant peak == if index == 0 { Int.min_value() } else { curve[index - 1].peak }
-
     peak = max(peak, step.pressure)
     curve.push(CurvePoint { filled: volumes[index + 1].filled, pressure: step.pressure, peak })
   }

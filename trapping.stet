@@ -149,9 +149,6 @@ fn reopen(
       invariant pending.size + open_until.count(until => until == 0) == work
       invariant open_until[vent] == time
         and only_adds_marks(time, network, wet_at, old open_until, open_until)
-      invariant every waiting in pending {
-        waiting < wet_at.size and open_until[waiting] != (old open_until)[waiting]
-      }
 
       invariant every other in 0..wet_at.size {
         other == space

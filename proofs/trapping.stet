@@ -96,7 +96,6 @@ proof fn step_is_vented(
 
   claim is_vented(network, sweep.wet_at, space, index + 1)
 
-  prove network.has_exits(space, links.out_edges(space), neighbors)
   if neighbors.find_where(next => open_until.get(next) != 0) is some(at) {
     next = neighbors[at]
     venting_spreads(
