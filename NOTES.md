@@ -22,8 +22,9 @@
 5. Breakthrough is the first moment that an outlet holds water.
 6. The pockets, the bursts and the curve tell the same story as the filling order: no trapped space
    or step is left out or counted twice.
-7. A network that makes no sense, or whose numbers are too large, is refused with the reason. It
-   never gives a crash or a wrong answer.
+7. Each pocket is one whole connected body of air, so pockets can be counted and measured.
+8. A network that makes no sense, or whose numbers are too large, is refused with a reason that's
+   true of it. It never gives a crash or a wrong answer.
 
 ## Other rules
 - An inlet or an outlet that's listed twice counts once.

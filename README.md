@@ -64,7 +64,7 @@ passage is eligible, but you can read off any earlier time, as the demo does.
 |-|-|
 | `steps` | The filling order. Each step has its `passage`, the spaces that it went `from` and `to`, and its `pressure`. `steps[..time]` are those taken by `time`. |
 | `fates` | For each space, `:filled(time)`, `:trapped(time)` or `:open`. `fates[space].state_at(time)` is its state at any time. |
-| `pockets` | Each connected body of trapped air, with its `spaces`, its `volume` and the `time` that it was sealed. The earliest come first. |
+| `pockets` | Each connected body of trapped air, with its `spaces`, its `volume` and the `time` that it was sealed. The earliest come first, and then those with the lowest spaces. |
 | `volumes` | For each time, the `filled`, `trapped` and `open` volume. |
 | `curve` | For each step, the volume `filled` after it, the `pressure` that it needed and the `peak` pressure so far. |
 | `bursts` | Each rush of `steps[start..end]` that follows a new peak, with its `pressure` and `volume`. |
@@ -81,14 +81,30 @@ For every network:
   that has lost every such route is never filled afterward.
 - At every time, the filled, trapped and open volumes are the sums of the spaces in those states, and
   they add up to the total.
-- Breakthrough is the first time that any outlet is filled, and the curve and the bursts are as
-  described above, with each step in just one burst.
+- Breakthrough is the first time that any outlet is filled, and it names that outlet. If several
+  outlets are inlets, it names the first of them in `outlets`.
+- The curve and the bursts are as described above, with each step in just one burst.
 - Each trapped space is in just one pocket, whose time and volume are right, and pockets hold nothing
   else.
-- `invade` refuses just the networks that are listed above. It always ends, and never panics, though
-  it can run out of memory.
+- Each pocket is one whole body of air. Its spaces are all connected, and from the moment that it's
+  sealed, every passage out of it leads to water. So a body is never split, and two are never given
+  as one. The pockets are in the order described above.
+- `invade` refuses just the networks that are listed above. The reason that it gives is true of the
+  network, and any space or passage that it names has that flaw.
+- `invade` always ends, and never panics.
 
-These are only tested: that each pocket is one whole connected body, the order of the pockets, which
-outlet is named when several are inlets, and which reason a refusal gives. The tests compare every
-field with a slow, literal model of the spec, and check that large lattices break through at the
-known percolation thresholds.
+The proofs stop at what `invade` returns and what `state_at` reads from it. They take the claims of
+Stet's standard and graph libraries as given, and they assume that memory doesn't run out. The only
+rule that's checked at run time is that your network is valid.
+
+## What's only tested
+- The wording of each refusal's message.
+- Which flaw is named when a network has several.
+- That networks of a million spaces finish, and that large lattices break through at the known
+  percolation thresholds. The times above were measured, and nothing checks them or the n log n.
+- The demo, by when and where its water breaks through.
+
+The tests also compare every field, and refusals, with a slow, literal model of the spec. They do
+that on small networks, on worn lattices, and with volumes, resistances, heights and gravity at the
+ends of an Int. No test builds a network of more than 2^30 spaces or passages, so that refusal rests
+on its proof alone.
