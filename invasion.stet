@@ -6,6 +6,8 @@
 
 pub module
 
+must not panic
+
 import ./front
 import ./network as networks
 import ./pockets { find_pockets }
