@@ -86,6 +86,7 @@ fn Network.has_space(self, space: Int) -> Bool { 0 <= space < @spaces.size }
 // The pressure that pushes water through a passage into a space, or none if it doesn't fit in an
 // Int.
 internal fn Network.pressure(self, passage: Int, space: Int) -> Int? {
+  proved require 0 <= passage < @passages.size and 0 <= space < @spaces.size
   claim (result is not none) == fits_int(@exact_pressure(passage, space))
   claim if result is some(pressure) { pressure == @exact_pressure(passage, space) }
 

@@ -26,7 +26,7 @@ internal fn pressure_curve(steps: [Step], volumes: [Volumes]) -> List<CurvePoint
 }
 
 internal fn find_bursts(steps: [Step], volumes: [Volumes]) -> List<Burst> {
-  proved require volumes.size == steps.size + 1
+  proved require volumes.size == steps.size + 1 and every now in volumes { now.filled >= 0 }
   claim are_bursts_of(steps, volumes, result)
 
   var bursts = List<Burst>(), start = 0

@@ -70,6 +70,8 @@ internal fn trap_air(network: Network, links: Links, sweep: Sweep) -> History {
 }
 
 fn fate_of(open_until: Int, wet_at: Int, real_time: [Size]) -> Fate {
+  proved require open_until == end_of_time or 0 <= open_until < real_time.size
+
   if open_until == end_of_time { return :open }
   time = real_time[open_until]
   if open_until == wet_at { :filled(time) } else { :trapped(time) }

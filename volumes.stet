@@ -12,6 +12,10 @@ pub data Volumes { filled: Int, trapped: Int, open: Int }
 // The volumes at each time from 0 to `last_time`.
 internal fn volumes_over_time(network: Network, fates: [Fate], last_time: Size) -> List<Volumes> {
   proved require network.is_valid() and fates.size == network.spaces.size
+  proved require every fate in fates {
+    if fate is :filled(time) | :trapped(time) { time <= last_time }
+  }
+
   claim result.size == last_time + 1 and rules.accounts_for_volume(network, fates, result)
 
   var newly_filled = List.filled(last_time + 1, 0), newly_trapped = List.filled(last_time + 1, 0)
