@@ -102,7 +102,12 @@ internal spec fn has_way_out(network: Network, fates: [Fate], space: Int, time: 
 }
 
 internal spec fn is_in(state: State, fates: [Fate], space: Int, time: Int) -> Bool {
-  fates.get(space) is some(fate) and fate.state_at(time) == state
+  fate = fates.get(space) else return false
+  match fate {
+    :filled(since) if since <= time => state == :filled
+    :trapped(since) if since <= time => state == :trapped
+    else => state == :open
+  }
 }
 
 // At every time, each volume is the sum of the spaces in that state, and the three make the total.

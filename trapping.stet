@@ -18,9 +18,11 @@ pub type Fate = filled(time: Size) | trapped(time: Size) | open
 
 // A space is open until the time of its fate, and never changes after that.
 pub fn Fate.state_at(self, time: Int) -> State {
-  // The rules are all written in terms of this function, so a slip here would change them too.
   claim (result == :filled) == (self is :filled(since) and time >= since)
   claim (result == :trapped) == (self is :trapped(since) and time >= since)
+
+  // The rules are all written in terms of `is_in`, so this makes them true of what a caller reads.
+  claim rules.is_in(result, [self], 0, time)
 
   match self {
     :filled(since) if since <= time => :filled
