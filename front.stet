@@ -4,7 +4,7 @@
 // inside it changes nothing outside. trapping.stet finds the steps that went into pockets, and the
 // real order is this one without them.
 
-import ./network { Links, Network }
+import ./network { Exits, Links, Network, exits_of }
 
 // The water crosses `passage` from the filled space `from`, and fills the space `to`. `pressure` is
 // the passage's resistance, plus gravity times the height of `to`.
@@ -87,8 +87,7 @@ fn Front.extend(edit self, network: Network, links: Links, wet_at: [Int], from: 
     if (old self).covers(network, wet_at, other) { @covers(network, wet_at, other) }
   }
 
-  passages = links.out_edges(from)
-  neighbors = links.successors(from)
+  Exits { passages, neighbors } = exits_of(proof_only(network), links, from)
   for index, to in neighbors {
     invariant @is_sound(network, wet_at)
     invariant every kept in (old self).candidates.items() { @candidates.items().has(kept) }

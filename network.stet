@@ -93,7 +93,7 @@ internal fn Network.pressure(self, passage: Int, space: Int) -> Int? {
   Int.of(i128(@passages[passage].resistance) + i128(@gravity) * i128(@spaces[space].height))
 }
 
-// For each space, `successors` lists its neighbors, and `out_edges` the passage to each of them.
+// The passages, indexed by the spaces at their ends.
 internal type Links = graph.Network
 
 internal fn Network.links(self) -> Links {
@@ -102,6 +102,16 @@ internal fn Network.links(self) -> Links {
 
   ends = @passages.map(passage => (passage.a, passage.b))
   graph.Network.undirected(@spaces.size, ends) else panic("the network has been checked")
+}
+
+// The ways out of a space. Each of `passages` leads to the neighbor at the same position.
+internal data Exits { passages: [u32], neighbors: [u32] }
+
+internal fn exits_of(network: ProofOnly<Network>, links: Links, from: Size) -> Exits {
+  proved require network.has_links(links) and from < network.spaces.size
+  claim network.has_exits(from, result)
+
+  Exits { passages: links.out_edges(from), neighbors: links.successors(from) }
 }
 
 // The claims are written in terms of these definitions, which are never compiled.
@@ -174,12 +184,16 @@ spec fn fits_int(n: Int) -> Bool { Int.min_value() <= n <= Int.max_value() }
 
 // The links list every passage from both of its ends, and list nothing else.
 internal spec fn Network.has_links(self, links: Links) -> Bool {
-  links.graph.node_count == @spaces.size and every from in 0..@spaces.size {
-    @has_exits(from, links.out_edges(from), links.successors(from))
-  }
+  links.graph.node_count == @spaces.size
+    and links.has_only_edges(@passages.map(passage => (passage.a, passage.b)), true)
+    and every index, passage in @passages {
+      links.has_numbered_edge(passage.a, passage.b, index)
+        and links.has_numbered_edge(passage.b, passage.a, index)
+    }
 }
 
-internal spec fn Network.has_exits(self, from: Int, passages: [u32], neighbors: [u32]) -> Bool {
+internal spec fn Network.has_exits(self, from: Int, exits: Exits) -> Bool {
+  Exits { passages, neighbors } = exits
   passages.size == neighbors.size
     and (every index in 0..neighbors.size { @joins(passages[index], from, neighbors[index]) })
     and every passage: Int, to: Int {

@@ -2,7 +2,7 @@
 
 part proofs/pockets
 
-import ./network { Links, Network, Route, Space }
+import ./network { Exits, Links, Network, Route, Space, exits_of }
 import ./rules
 import ./trapping { Fate }
 
@@ -99,8 +99,7 @@ fn label_pocket(
         or has_labeled_neighbors(network, fates, pocket_of, other)
     }
 
-    neighbors = links.successors(space)
-    prove network.has_exits(space, links.out_edges(space), neighbors)
+    Exits { passages, neighbors } = exits_of(network, links, space)
     spec work = pending.size + pocket_of.count(other => other == no_pocket)
     for index, next in neighbors {
       invariant pending.size + pocket_of.count(other => other == no_pocket) == work
@@ -117,7 +116,7 @@ fn label_pocket(
       }
 
       if pocket_of[next] == no_pocket and fates[next] == fates[first] {
-        proof reach_spreads(network, fates, first, links.out_edges(space)[index], space, next)
+        proof reach_spreads(network, fates, first, passages[index], space, next)
         pocket_of[next] = label
         pending.push(next)
       }

@@ -7,7 +7,7 @@
 part proofs/trapping
 
 import ./front { Step, Sweep, end_of_time, is_finished, is_record, takes_easiest }
-import ./network { Links, Network, Route }
+import ./network { Exits, Links, Network, Route, exits_of }
 import ./rules
 
 // An open space holds air that can still reach an outlet.
@@ -106,9 +106,9 @@ fn closing_times(network: Network, links: Links, sweep: Sweep) -> List<Int> {
   for index, step in reverse sweep.steps {
     invariant is_rewound_to(index + 1, network, sweep, open_until)
 
-    prove network.has_exits(step.to, links.out_edges(step.to), links.successors(step.to))
-    if is_outlet[step.to] or links.successors(step.to).any(next => open_until[next] != 0) {
-      proof step_is_vented(network, links, sweep, open_until, index)
+    exits = exits_of(proof_only(network), links, step.to)
+    if is_outlet[step.to] or exits.neighbors.any(next => open_until[next] != 0) {
+      proof step_is_vented(network, exits, sweep, open_until, index)
       reopen(edit open_until, proof_only(network), links, sweep.wet_at, step.to)
     }
   }
@@ -147,7 +147,7 @@ fn reopen(
       waiting < wet_at.size and open_until[waiting] != (old open_until)[waiting]
     }
 
-    neighbors = links.successors(space)
+    Exits { passages, neighbors } = exits_of(network, links, space)
     spec work = pending.size + open_until.count(until => until == 0)
     for index, next in neighbors {
       invariant pending.size + open_until.count(until => until == 0) == work
@@ -166,15 +166,7 @@ fn reopen(
       }
 
       if open_until[next] == 0 and wet_at[next] >= time {
-        proof venting_spreads(
-          network,
-          wet_at,
-          links.out_edges(space)[index],
-          space,
-          time,
-          next,
-          time,
-        )
+        proof venting_spreads(network, wet_at, passages[index], space, time, next, time)
         open_until[next] = time
         pending.push(next)
       }

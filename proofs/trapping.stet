@@ -81,17 +81,18 @@ proof fn outlet_is_vented(network: Network, wet_at: [Int], outlet: Int) {
 // Just before a step, its space is vented if it's an outlet or has a neighbor that's open later.
 proof fn step_is_vented(
   network: Network,
-  links: Links,
+  exits: Exits,
   sweep: Sweep,
   open_until: [Int],
   index: Int,
 ) {
-  require network.has_links(links), is_record(network, sweep.steps, sweep.wet_at)
+  require is_record(network, sweep.steps, sweep.wet_at)
   require 0 <= index < sweep.steps.size, are_marks_sound(index + 2, network, sweep, open_until)
 
   spec space = sweep.steps[index].to
-  spec neighbors = links.successors(space)
+  spec neighbors = exits.neighbors
 
+  require network.has_exits(space, exits)
   require network.outlets.has(space) or neighbors.any(next => open_until.get(next) != 0)
 
   claim is_vented(network, sweep.wet_at, space, index + 1)
@@ -101,7 +102,7 @@ proof fn step_is_vented(
     venting_spreads(
       network,
       sweep.wet_at,
-      links.out_edges(space)[at],
+      exits.passages[at],
       next,
       open_until[next],
       space,
