@@ -4,7 +4,7 @@
 // inside it changes nothing outside. trapping.stet finds the steps that went into pockets, and the
 // real order is this one without them.
 
-import ./network { Exits, Links, Network, exits_of }
+import ./network { Exits, Links, Network, exits_of, greatest_int }
 
 // The water crosses `passage` from the filled space `from`, and fills the space `to`. `pressure` is
 // the passage's resistance, plus gravity times the height of `to`.
@@ -133,10 +133,15 @@ internal spec fn takes_easiest(network: Network, steps: [Step], wet_at: [Int]) -
   wet_at.size == network.spaces.size and every index, step in steps {
     every passage: Int, from: Int, to: Int {
       if network.joins(passage, from, to) and wet_at[from] <= index < wet_at[to] {
-        (step.pressure, step.passage) <= (network.exact_pressure(passage, to), passage)
+        not beats(network.exact_pressure(passage, to), passage, step.pressure, step.passage)
       }
     }
   }
+}
+
+// One way in is easier than another, or as easy and listed before it.
+spec fn beats(pressure: Int, passage: Int, other_pressure: Int, other_passage: Int) -> Bool {
+  if pressure == other_pressure { passage < other_passage } else { pressure < other_pressure }
 }
 
 // No passage leads from a wet space to a dry one.
@@ -152,18 +157,16 @@ internal spec fn is_finished(network: Network, wet_at: [Int]) -> Bool {
 spec fn Front.is_sound(self, network: Network, wet_at: [Int]) -> Bool {
   wet_at.size == network.spaces.size
     and @lowest.size == wet_at.size
-    and is_heap(@candidates.items(), goes_first)
+    and is_heap(@candidates.items(), (a, b) => beats(a.pressure, a.passage, b.pressure, b.passage))
     and (every candidate in @candidates.items() { candidate.is_real(network, wet_at) })
     and every to, pressure in @lowest {
-      wet_at[to] != end_of_time
-        or pressure == Int.max_value()
-        or @offers(to, pressure, Int.max_value())
+      wet_at[to] != end_of_time or pressure == greatest_int or @offers(to, pressure, greatest_int)
     }
 }
 
 spec fn Candidate.is_real(self, network: Network, wet_at: [Int]) -> Bool {
   ends = network.passages.get(@passage) else return false
-  from = ends.other_end(@to)
+  from = if ends.a == @to { ends.b } else { ends.a }
   network.joins(@passage, from, @to)
     and wet_at.get(from) != end_of_time
     and @pressure == network.exact_pressure(@passage, @to)
@@ -180,6 +183,6 @@ spec fn Front.covers(self, network: Network, wet_at: [Int], from: Int) -> Bool {
 
 spec fn Front.offers(self, to: Int, pressure: Int, passage: Int) -> Bool {
   any candidate in @candidates.items() {
-    candidate.to == to and (candidate.pressure, Int(candidate.passage)) <= (pressure, passage)
+    candidate.to == to and not beats(pressure, passage, candidate.pressure, candidate.passage)
   }
 }

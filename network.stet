@@ -114,7 +114,9 @@ internal fn exits_of(network: ProofOnly<Network>, links: Links, from: Size) -> E
   Exits { passages: links.out_edges(from), neighbors: links.successors(from) }
 }
 
-// The claims are written in terms of these definitions, which are never compiled.
+// The claims are written in terms of these definitions, which are never compiled. If a definition
+// calls compiled code, even `Int.max_value()` or `<` on tuples, importers may lose the use of the
+// proofs, since they can't assume that the call returns. test/import.sh finds that out.
 
 internal spec fn Network.is_valid(self) -> Bool {
   @spaces.size <= 1 << 30
@@ -180,7 +182,10 @@ internal spec fn Network.exact_pressure(self, passage: Int, to: Int) -> Int {
   (@passages.get(passage)?.resistance else 0) + @gravity * (@spaces.get(to)?.height else 0)
 }
 
-spec fn fits_int(n: Int) -> Bool { Int.min_value() <= n <= Int.max_value() }
+const least_int = Int.min_value()
+internal const greatest_int = Int.max_value()
+
+spec fn fits_int(n: Int) -> Bool { least_int <= n <= greatest_int }
 
 // The links list every passage from both of its ends, and list nothing else.
 internal spec fn Network.has_links(self, links: Links) -> Bool {
