@@ -55,6 +55,7 @@ pub fn invade(network: Network) -> Invasion fails InvalidNetwork {
   claim terminates
   claim succeeds == network.is_valid()
   claim if fails reason { network.has_flaw(reason) }
+  claim if network.has_flaw(:too_large) { fails :too_large }
   claim if succeeds {
     rules.fills_by_steps(network, result.steps, result.fates)
       and rules.always_takes_easiest(network, result.steps, result.fates)

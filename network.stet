@@ -49,6 +49,7 @@ InvalidNetwork is Shown {
 internal fn Network.check(self) fails InvalidNetwork {
   claim succeeds == @is_valid()
   claim if fails reason { @has_flaw(reason) }
+  claim if @has_flaw(:too_large) { fails :too_large }
 
   if @spaces.size > max_count or @passages.size > max_count { fail :too_large }
 
