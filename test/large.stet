@@ -67,4 +67,23 @@ fn main() {
   spokes = List.filled_by(count - 1, index => Passage { a: index + 1, b: 1, resistance: 0 })
   star = timed("star", spokes + [Passage { a: 0, b: 1, resistance: 0 }], inlets: [0], outlets: [2])
   check(star.pockets.size == count - 3, "filling the hub seals every other spoke")
+
+  // Each of these would take quadratic time if a search began again for every outlet, if a space's
+  // passages were read again whenever it's named, or if the front were scanned for the easiest.
+  fan = List.filled_by(count - 1, index => Passage { a: 0, b: index + 1, resistance: -index })
+  everywhere = List.filled_by(count, space => Int(space))
+  open_fan = timed("fan of outlets", fan, inlets: [0], outlets: everywhere)
+  check(open_fan.steps.size == count - 1, "every outlet of the fan fills")
+
+  spaces = List.filled(count, Space {})
+  dry = invade(Network { spaces, passages: fan, inlets: [], outlets: everywhere })
+  check(dry.volumes[0].open == count, "a fan with no inlet stays open")
+
+  (inlets, outlets) = (List.filled(count, 0), List.filled(count, 1))
+  repeated = invade(Network { spaces, passages: fan, inlets, outlets })
+  check(repeated.steps.size == 1, "an inlet or an outlet that's listed many times counts once")
+
+  parallel = List.filled_by(count, index => Passage { a: 0, b: 1, resistance: -index })
+  bundle = timed("parallel passages", parallel, inlets: [0], outlets: [1])
+  check(bundle.steps.map(step => step.passage) == [count - 1], "only the easiest one is taken")
 }
