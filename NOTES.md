@@ -4,13 +4,17 @@
 - **Does the water stop at breakthrough?** SPEC.md speaks of the *first* breakthrough, so here it
   goes on until no passage is eligible. An outlet that has filled lets no more air out. So when the
   last dry outlet of a region fills, all of that region's air is trapped. With one outlet, that
-  happens at breakthrough itself.
+  happens at breakthrough itself, which changes the figure that users are likeliest to quote. One
+  100 by 100 slab has 32% trapped at breakthrough if its bottom row is the outlets, and 75% if that
+  row drains into a single outlet, though the water has taken the same path. The alternative is to
+  stop at breakthrough, and call the air that still touches an outlet open.
 - **Where does gravity act?** SPEC.md gives passages no height. Here a step needs its passage's
   resistance plus `gravity` times the height of the space that it fills, and "least resistant" means
-  the least of that sum.
+  the least of that sum. The alternative is to give each passage a height of its own.
 - **What is a burst?** Here it begins with a step that needs more pressure than any before it, and
   takes in each later step until the next such record. A step that only equals the record is part
-  of the same burst.
+  of the same burst, so a level network of equal passages fills in one. The alternative is to begin
+  a new burst there.
 
 ## Rules that must always hold
 1. The water always takes the easiest eligible passage, and of equally easy ones, the first that I
@@ -25,6 +29,7 @@
 7. Each pocket is one whole connected body of air, so pockets can be counted and measured.
 8. A network that makes no sense, or whose numbers are too large, is refused with a reason that's
    true of it. It never gives a crash or a wrong answer.
+9. My own program can rely on these rules in its proofs, and can call `invade` under `must not panic`.
 
 ## Other rules
 - An inlet or an outlet that's listed twice counts once.

@@ -44,10 +44,13 @@ For something larger, demo/main.stet draws a slab of stone with and without grav
 `stet build demo/main.stet -o tmp/demo`, and run `tmp/demo`.
 
 ## What you give it
-- **Spaces and passages** are known by their positions in your lists. A passage works both ways.
+- **Spaces and passages** are known by their positions in your lists. A passage works both ways. A
+  space's `volume` is 1 and its `height` is 0 unless you give them.
 - **Every number is an Int,** so that sums and ties are exact. Choose units that are fine enough,
   such as cubic micrometers and millipascals. Resistances, heights and gravity may be negative.
-- **Inlets** are full from the start. **Outlets** let air out until they fill.
+- **Inlets** are full from the start. **Outlets** let air out until they fill. So with
+  just one outlet, all the air that's still connected to it counts as trapped from breakthrough on.
+  What was sealed off on the way there is in `volumes[breakthrough.time - 1]`, unless that time is 0.
 - **Gravity** is optional. A step needs the pressure `resistance + gravity * height`, with the height
   of the space that it fills. So a positive `gravity` draws the water down, and a negative one suits
   a fluid that floats. Of equally easy passages, the one that's listed first wins.
@@ -90,16 +93,22 @@ For every network:
   sealed, every passage out of it leads to water. So a body is never split, and two are never given
   as one. The pockets are in the order described above.
 - `invade` refuses just the networks that are listed above. The reason that it gives is true of the
-  network, and any space or passage that it names has that flaw.
+  network, and any space or passage that it names has that flaw. A network that's too large is
+  refused for that, whatever else is wrong with it.
 - `invade` always ends, and never panics.
 
 The proofs stop at what `invade` returns and what `state_at` reads from it. They take the claims of
 Stet's standard and graph libraries as given, and they assume that memory doesn't run out. The only
 rule that's checked at run time is that your network is valid.
 
+Your own proofs can build on these. You can call `invade` under `must not panic` and `must terminate`,
+and look up the positions and times that it returns without testing them first.
+
 ## What's only tested
 - The wording of each refusal's message.
-- Which flaw is named when a network has several.
+- Which flaw is named when a network has several, and isn't too large.
+- That the proofs carry over to a program that imports the package. test/import.sh proves two such
+  programs, and checks what the example above prints.
 - That networks of a million spaces finish, and that large lattices break through at the known
   percolation thresholds. The times above were measured, and nothing checks them or the n log n.
 - The demo, by when and where its water breaks through.
