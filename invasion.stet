@@ -96,6 +96,7 @@ fn first_breakthrough(outlets: [Int], fates: [Fate]) -> Breakthrough? {
 
   var first: Breakthrough? = none
   for index, outlet in outlets {
+    // `first` is the answer for the outlets so far.
     invariant is_first_breakthrough(outlets[..index], fates, first)
 
     :filled(time) = fates[outlet] else continue

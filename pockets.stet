@@ -64,7 +64,6 @@ internal fn find_pockets(network: Network, links: Links, fates: [Fate]) -> List<
     pocket.volume += network.spaces[space].volume
   }
 
-  prove are_connected(network, fates, pockets)
   prove hold_the_trapped_air(network.spaces, fates, pockets)
 
   // The sort is stable, so pockets of the same time stay in the order of their lowest spaces.

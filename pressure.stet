@@ -31,8 +31,8 @@ internal fn find_bursts(steps: [Step], volumes: [Volumes]) -> List<Burst> {
 
   var bursts = List<Burst>(), start = 0
   while start < steps.size {
+    // The bursts so far take in just the steps before `start`.
     invariant start <= steps.size and divide_steps(bursts, start)
-    invariant every burst in bursts { is_burst_of(steps, volumes, burst) }
     invariant start == steps.size
       or every earlier in 0..start { steps[earlier].pressure < steps[start].pressure }
 

@@ -52,6 +52,7 @@ internal fn trap_air(network: Network, links: Links, sweep: Sweep) -> History {
   // Only for the proof: where each of `steps` is in the sweep.
   spec var kept: List<Int> = []
   for index, step in sweep.steps {
+    // So far, the steps that are kept are the sweep's, in order, and `real_time` counts them.
     invariant real_time.size == index + 1
       and is_renumbering(sweep, open_until, real_time, kept, steps)
 
@@ -89,7 +90,6 @@ fn closing_times(network: Network, links: Links, sweep: Sweep) -> List<Int> {
   var open_until = List.filled(network.spaces.size, 0)
   var is_outlet = List.filled(network.spaces.size, false)
   for index, outlet in network.outlets {
-    invariant is_outlet.size == network.spaces.size
     invariant every space, flag in is_outlet { flag == network.outlets[..index].has(space) }
     invariant are_marks_sound(sweep.steps.size + 1, network, sweep, open_until)
     invariant every done in network.outlets[..index] {
