@@ -1,37 +1,32 @@
 # Notes
 
 ## Open questions
-- **Does the water stop at breakthrough?** SPEC.md speaks of the *first* breakthrough, so here it
-  goes on until no passage is eligible. An outlet that has filled lets no more air out. So when the
-  last dry outlet of a region fills, all of that region's air is trapped. With one outlet, that
-  happens at breakthrough itself, which changes the figure that users are likeliest to quote. One
-  100 by 100 slab has 32% trapped at breakthrough if its bottom row is the outlets, and 75% if that
-  row drains into a single outlet, though the water has taken the same path. The alternative is to
-  stop at breakthrough, and call the air that still touches an outlet open.
-- **Where does gravity act?** SPEC.md gives passages no height. Here a step needs its passage's
-  resistance plus `gravity` times the height of the space that it fills, and "least resistant" means
-  the least of that sum. The alternative is to give each passage a height of its own.
-- **What is a burst?** Here it begins with a step that needs more pressure than any before it, and
-  takes in each later step until the next such record. A step that only equals the record is part
-  of the same burst, so a level network of equal passages fills in one. The alternative is to begin
-  a new burst there.
+None.
 
 ## Rules that must always hold
 1. The water always takes the easiest eligible passage, and of equally easy ones, the first that I
-   listed. It doesn't stop while one is left.
+   listed. It doesn't stop while one is left, except before the first step that needs more than a
+   pressure test's limit.
 2. A space whose air is cut off from every outlet is never filled afterward.
 3. A space is called trapped from the very step that cuts it off, and never while its air has a way
-   out.
-4. Filled, trapped and open volumes add up exactly to the total, at every moment.
+   out. In both halves of a pressure test, air is open exactly when it has a way out.
+4. Filled, trapped and open volumes add up exactly to the total, at every moment of either half.
 5. Breakthrough is the first moment that an outlet holds water.
 6. The pockets, the bursts and the curve tell the same story as the filling order: no trapped space
-   or step is left out or counted twice.
-7. Each pocket is one whole connected body of air, so pockets can be counted and measured.
+   or step is left out or counted twice. So do a withdrawal's reports and the readings.
+7. Each pocket is one whole connected body of air, so pockets can be counted and measured. The same
+   goes for each body of stranded water.
 8. A network that makes no sense, or whose numbers are too large, is refused with a reason that's
    true of it. It never gives a crash or a wrong answer.
-9. My own program can rely on these rules in its proofs, and can call `invade` under `must not panic`.
+9. My own program can rely on these rules in its proofs, and can call `invade` and
+   `pressure_test` under `must not panic`.
+10. Water that's cut off from every inlet never empties, and it's called stranded from just the step
+    that cuts it off.
+11. Each withdrawal step empties the space with the highest pressure of those that can empty, and of
+    equal ones, the one that was filled last. Withdrawal never stops while one can empty.
 
 ## Other rules
+- A filling step that only equals the record pressure continues its burst.
 - An inlet or an outlet that's listed twice counts once.
 - A space may be both an inlet and an outlet. Breakthrough is then at time 0, and if there are
   several such spaces, it's at the first of them in `outlets`.
@@ -41,3 +36,9 @@
   would never have come to it.
 - If a network has several flaws, the refusal names the first. It looks at the network's size, then
   for a negative volume, then at the total volume, and then at each passage, inlet and outlet in turn.
+  Only a pressure test goes on to look at each space's withdrawal pressure.
+- A pressure test refuses a withdrawal pressure that wouldn't fit in an Int, even an inlet's or that
+  of a space that never fills. Only the whole sum has to fit.
+- The limit only stops the filling. A space may empty at a pressure that's above it.
+- An inlet never empties, so one that's also an outlet lets no air in. Nor does a stranded outlet.
+- A withdrawal's burst has the volume that it empties, which is never negative.
