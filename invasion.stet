@@ -54,7 +54,10 @@ pub fn invade(network: Network) -> Invasion fails InvalidNetwork {
   claim never panics
   claim terminates
   claim succeeds == network.is_valid()
-  claim if fails reason { network.has_flaw(reason) }
+  claim if fails reason {
+    network.has_flaw(reason) and reason is not :withdrawal_overflow(_)
+  }
+
   claim if network.has_flaw(:too_large) { fails :too_large }
   claim if succeeds {
     rules.fills_by_steps(network, result.steps, result.fates)

@@ -5,8 +5,9 @@ import graph
 // The most spaces, and the most passages, that the graph library can index.
 const max_count = 1 << 30
 
-// A pore. Its height only matters under gravity.
-pub data Space { volume: Int = 1, height: Int = 0 }
+// A pore. Its height only matters under gravity, and its release pressure only when the water is
+// withdrawn.
+pub data Space { volume: Int = 1, height: Int = 0, release_pressure: Int = 0 }
 
 // Joins spaces `a` and `b`. Water and air can cross it either way.
 pub data Passage { a: Int, b: Int, resistance: Int }
@@ -21,7 +22,7 @@ pub data Network {
   gravity: Int = 0,
 }
 
-// Why a network was refused.
+// Why a network was refused. Only a pressure test gives `withdrawal_overflow`.
 pub type InvalidNetwork =
   | too_large
   | negative_volume(space: Int)
@@ -30,6 +31,7 @@ pub type InvalidNetwork =
   | pressure_overflow(passage: Int)
   | unknown_inlet(space: Int)
   | unknown_outlet(space: Int)
+  | withdrawal_overflow(space: Int)
 
 InvalidNetwork is Shown {
   fn text(self) -> Text {
@@ -41,6 +43,7 @@ InvalidNetwork is Shown {
       :pressure_overflow(passage) => "the pressure to cross passage {passage} doesn't fit in an Int"
       :unknown_inlet(space) => "space {space} is an inlet, but doesn't exist"
       :unknown_outlet(space) => "space {space} is an outlet, but doesn't exist"
+      :withdrawal_overflow(space) => "the pressure to empty space {space} doesn't fit in an Int"
     }
   }
 }
@@ -48,7 +51,7 @@ InvalidNetwork is Shown {
 // Fails with the first thing that's wrong with the network.
 internal fn Network.check(self) fails InvalidNetwork {
   claim succeeds == @is_valid()
-  claim if fails reason { @has_flaw(reason) }
+  claim if fails reason { @has_flaw(reason) and reason is not :withdrawal_overflow(_) }
   claim if @has_flaw(:too_large) { fails :too_large }
 
   if @spaces.size > max_count or @passages.size > max_count { fail :too_large }
@@ -77,6 +80,16 @@ internal fn Network.check(self) fails InvalidNetwork {
   }
 }
 
+// Fails with the first space whose withdrawal pressure is out of range.
+internal fn Network.check_withdrawal(self) fails InvalidNetwork {
+  claim succeeds == @can_withdraw(@spaces.size)
+  claim if fails reason { reason is :withdrawal_overflow(_) and @has_flaw(reason) }
+
+  for space in 0..@spaces.size {
+    if @withdrawal_pressure(space) is none { fail :withdrawal_overflow(space) }
+  }
+}
+
 // The space at the far end of a passage from `space`.
 internal fn Passage.other_end(self, space: Int) -> Int {
   if @a == space { @b } else { @a }
@@ -92,6 +105,15 @@ internal fn Network.pressure(self, passage: Int, space: Int) -> Int? {
   claim if result is some(pressure) { pressure == @exact_pressure(passage, space) }
 
   Int.of(i128(@passages[passage].resistance) + i128(@gravity) * i128(@spaces[space].height))
+}
+
+// The pressure at which a space empties, or none if it doesn't fit in an Int.
+internal fn Network.withdrawal_pressure(self, space: Int) -> Int? {
+  proved require 0 <= space < @spaces.size
+  claim (result is not none) == fits_int(@exact_withdrawal_pressure(space))
+  claim if result is some(pressure) { pressure == @exact_withdrawal_pressure(space) }
+
+  Int.of(i128(@spaces[space].release_pressure) + i128(@gravity) * i128(@spaces[space].height))
 }
 
 // The passages, indexed by the spaces at their ends.
@@ -134,6 +156,11 @@ internal spec fn Network.is_valid(self) -> Bool {
     and every outlet in @outlets { 0 <= outlet < @spaces.size }
 }
 
+// The withdrawal pressures of the first `count` spaces are in range.
+internal spec fn Network.can_withdraw(self, count: Int) -> Bool {
+  every space in 0..count { fits_int(@exact_withdrawal_pressure(space)) }
+}
+
 // The reason is true of the network, and the space or passage that it names has that flaw.
 internal spec fn Network.has_flaw(self, reason: InvalidNetwork) -> Bool {
   match reason {
@@ -148,6 +175,8 @@ internal spec fn Network.has_flaw(self, reason: InvalidNetwork) -> Bool {
         and fits_int(@exact_pressure(index, passage.b)))
     :unknown_inlet(space) => @inlets.has(space) and @spaces.get(space) is none
     :unknown_outlet(space) => @outlets.has(space) and @spaces.get(space) is none
+    :withdrawal_overflow(space) =>
+      @can_withdraw(space) and not fits_int(@exact_withdrawal_pressure(space))
   }
 }
 
@@ -181,6 +210,10 @@ internal spec fn Network.connects(self, route: Route, from: Int, to: Int) -> Boo
 
 internal spec fn Network.exact_pressure(self, passage: Int, to: Int) -> Int {
   (@passages.get(passage)?.resistance else 0) + @gravity * (@spaces.get(to)?.height else 0)
+}
+
+internal spec fn Network.exact_withdrawal_pressure(self, space: Int) -> Int {
+  (@spaces.get(space)?.release_pressure else 0) + @gravity * (@spaces.get(space)?.height else 0)
 }
 
 const least_int = Int.min_value()

@@ -86,14 +86,32 @@ test "of several flaws, the first is named: in the spaces, then passages, inlets
   expect network.check() fails :unknown_outlet(6)
 }
 
+test "a space empties at its release pressure plus the weight of the water up to it" {
+  var network = Network { ..pair(), gravity: 10 }
+  network.spaces[1].release_pressure = -3
+  expect network.withdrawal_pressure(0) == 0 and network.withdrawal_pressure(1) == 17
+}
+
+test "a withdrawal pressure is refused only if the whole sum doesn't fit, and the first is named" {
+  spaces = [-1, 0, 0].map(release_pressure => Space { height: 2, release_pressure })
+  var network = Network { ..pair(), spaces, passages: [], gravity: largest / 2 + 1 }
+  network.check()
+  expect network.withdrawal_pressure(0) == largest
+  expect network.check_withdrawal() fails :withdrawal_overflow(1)
+
+  network.gravity -= 1
+  network.check_withdrawal()
+}
+
 fn message(reason: InvalidNetwork) -> Text { "{reason}" }
 
 test message {
-  :too_large            => "the network has more than 1073741824 spaces or passages"
-  :negative_volume(3)   => "space 3 has a negative volume"
-  :volume_overflow      => "the total volume doesn't fit in an Int"
-  :unknown_end(4)       => "passage 4 leads to a space that doesn't exist"
-  :pressure_overflow(5) => "the pressure to cross passage 5 doesn't fit in an Int"
-  :unknown_inlet(-6)    => "space -6 is an inlet, but doesn't exist"
-  :unknown_outlet(7)    => "space 7 is an outlet, but doesn't exist"
+  :too_large              => "the network has more than 1073741824 spaces or passages"
+  :negative_volume(3)     => "space 3 has a negative volume"
+  :volume_overflow        => "the total volume doesn't fit in an Int"
+  :unknown_end(4)         => "passage 4 leads to a space that doesn't exist"
+  :pressure_overflow(5)   => "the pressure to cross passage 5 doesn't fit in an Int"
+  :unknown_inlet(-6)      => "space -6 is an inlet, but doesn't exist"
+  :unknown_outlet(7)      => "space 7 is an outlet, but doesn't exist"
+  :withdrawal_overflow(8) => "the pressure to empty space 8 doesn't fit in an Int"
 }
