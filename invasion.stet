@@ -9,6 +9,7 @@ pub module
 must not panic
 
 import ./front
+import ./limit { stop_at }
 import ./network as networks
 import ./pockets { find_pockets }
 import ./pressure { find_bursts, pressure_curve }
@@ -49,6 +50,9 @@ pub data Invasion {
   breakthrough: Breakthrough?,
 }
 
+// The pressure is raised to a limit, and lowered again.
+pub type PressureTest { pub readonly filling: Invasion }
+
 // Lets the water in, and follows it until no passage is eligible.
 pub fn invade(network: Network) -> Invasion fails InvalidNetwork {
   claim never panics
@@ -80,7 +84,26 @@ pub fn invade(network: Network) -> Invasion fails InvalidNetwork {
 
   network.check()
   links = network.links()
-  trapping.History { steps, fates } = trapping.trap_air(network, links, front.sweep(network, links))
+  report(network, links, trapping.trap_air(network, links, front.sweep(network, links)))
+}
+
+// Lets the water in as `invade` does, but stops before the first step that needs more than `limit`.
+pub fn pressure_test(network: Network, limit: Int? = none) -> PressureTest fails InvalidNetwork {
+  network.check()
+  network.check_withdrawal()
+  links = network.links()
+  history = trapping.trap_air(network, links, front.sweep(network, links))
+  PressureTest { filling: report(network, links, stop_at(history, limit)) }
+}
+
+// The filled volume before the first filling step that needs more than `pressure`, or else at the
+// end of the filling.
+pub fn PressureTest.filled_going_up(self, pressure: Int) -> Int {
+  @filling.volumes[@filling.curve.partition_point(point => point.peak <= pressure)].filled
+}
+
+fn report(network: Network, links: networks.Links, take history: trapping.History) -> Invasion {
+  trapping.History { steps, fates } = take history
   proof rules.neighbors_are_sealed_together(network, steps, fates)
   volumes = volumes_over_time(network, fates, steps.size)
   Invasion {

@@ -1,10 +1,12 @@
-import invasion { Network, Passage, Space, invade }
+import invasion { Invasion, Network, Passage, Space, invade, pressure_test }
 import random
 import ./model
 
 fn expect_same_as_model(network: Network) {
-  run = invade(network)
-  expected = model.replay(network)
+  expect_same_filling(network, invade(network), model.replay(network))
+}
+
+fn expect_same_filling(network: Network, run: Invasion, expected: model.Replay) {
   expect run.steps == expected.steps
   for time, states in expected.states {
     expect run.fates.map(fate => fate.state_at(time)) == states
@@ -196,6 +198,101 @@ test "every mix of extreme volumes is refused or invaded as it should be" {
       for pocket in numbers {
         spaces = [inlet, outlet, pocket].map(volume => Space { volume })
         expect_same_outcome(Network { spaces, passages, inlets: [0], outlets: [1] })
+      }
+    }
+  }
+}
+
+// The pressures at which a reading could change, and those on either side.
+fn pressures_near(pressures: [Int]) -> List<Int> {
+  var near: List<Int> = [least, greatest]
+  for pressure in pressures {
+    near.extend([-1, 0, 1].filter_map(offset => pressure.checked_add(offset)))
+  }
+
+  near
+}
+
+fn expect_same_test(network: Network, limit: Int?) {
+  if (model.flaws(network) + model.withdrawal_flaws(network)).first() is some(flaw) {
+    expect pressure_test(network, limit) fails flaw
+    return
+  }
+
+  run = pressure_test(network, limit)
+  filling = model.replay(network, limit)
+  expect_same_filling(network, run.filling, filling)
+  for pressure in pressures_near(filling.steps.map(step => step.pressure)) {
+    expect run.filled_going_up(pressure) == model.filled_going_up(network, filling, pressure)
+  }
+}
+
+test "a pressure test of any small network goes as the model says" (
+  spaces: [(u8, Small, Small); 7],
+  passages: List<(Id, Id, Small)>,
+  inlets: List<Id>,
+  outlets: List<Id>,
+  gravity: Small,
+  limit: Small?,
+) {
+  network = Network {
+    spaces: spaces.map(((volume, height, release_pressure)) => {
+      Space { volume, height, release_pressure }
+    }),
+    passages: passages.map(((a, b, resistance)) => Passage { a, b, resistance }),
+    inlets: inlets.map(id => Int(id)),
+    outlets: outlets.map(id => Int(id)),
+    gravity,
+  }
+
+  expect_same_test(network, limit.map(highest => Int(highest)))
+}
+
+// No limit, or else the pressure of one of the invasion's steps.
+fn pick_limit(edit rng: random.Rng, network: Network) -> Int? {
+  steps = model.replay(network).steps
+  if rng.chance(0.3) { none } else { rng.choice(steps)?.pressure }
+}
+
+test "pressure tests of worn lattices go as the model says" {
+  for seed in 0..300 {
+    var rng = random.new(seed + 1000), network = worn_lattice(seed)
+    levels = rng.between(1, 50)
+    for edit space in network.spaces { space.release_pressure = rng.below(levels) }
+    expect_same_test(network, pick_limit(edit rng, network))
+    expect_same_as_model(network)
+  }
+}
+
+test "pressure tests whose numbers are at the ends of an Int go as the model says" (seed: Int) {
+  var rng = random.new(seed), network = extreme_lattice(seed)
+  for space in 0..network.spaces.size {
+    // This is as near to an end as the space's weight allows.
+    wanted = pick(edit rng, huge) - model.weight(network, space)
+    network.spaces[space].release_pressure = Int(min(max(wanted, least), greatest))
+  }
+
+  expect_same_test(network, pick_limit(edit rng, network))
+}
+
+test "any pressure test at all is refused or goes as the model says" (
+  network: Network,
+  limit: Int?,
+) {
+  expect_same_test(network, limit)
+}
+
+test "every mix of extreme release pressure, gravity and height is refused or tested as it should be" {
+  numbers = small[..] + huge
+  passages = [Passage { a: 0, b: 1, resistance: 0 }]
+  for release_pressure in numbers {
+    for gravity in numbers {
+      for height in numbers {
+        for position in 0..3 {
+          var spaces = List.filled(3, Space {})
+          spaces[position] = Space { height, release_pressure }
+          expect_same_test(Network { spaces, passages, inlets: [0], outlets: [1], gravity }, none)
+        }
       }
     }
   }

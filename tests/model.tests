@@ -34,10 +34,22 @@ pub fn flaws(network: Network) -> List<InvalidNetwork> {
   flaws
 }
 
+// A pressure test refuses these, if there's no other flaw.
+pub fn withdrawal_flaws(network: Network) -> List<InvalidNetwork> {
+  var flaws = List<InvalidNetwork>()
+  for index, space in network.spaces {
+    if Int.of(space.release_pressure + weight(network, index)) is none {
+      flaws.push(:withdrawal_overflow(index))
+    }
+  }
+
+  flaws
+}
+
 // `states` has the state of every space at time 0, and then after each step.
 pub data Replay { steps: List<Step>, states: List<List<State>> }
 
-pub fn replay(network: Network) -> Replay {
+pub fn replay(network: Network, limit: Int? = none) -> Replay {
   var states = List.filled(network.spaces.size, State.open)
   for inlet in network.inlets { states[inlet] = :filled }
   trap_cut_off_air(network, edit states)
@@ -45,6 +57,7 @@ pub fn replay(network: Network) -> Replay {
   var run = Replay { steps: [], states: [states] }
   while eligible_steps(network, states).min_by(step => (step.pressure, step.passage))
       is some(step) {
+    if limit is some(highest) and step.pressure > highest { break }
     states[step.to] = :filled
     trap_cut_off_air(network, edit states)
     run.steps.push(step)
@@ -154,4 +167,9 @@ pub fn bursts(network: Network, run: Replay) -> List<Burst> {
   }
 
   bursts
+}
+
+pub fn filled_going_up(network: Network, run: Replay, pressure: Int) -> Int {
+  time = run.steps.find_where(step => step.pressure > pressure) else run.steps.size
+  volumes(network, run.states[time]).filled
 }
