@@ -8,6 +8,7 @@ pub module
 
 must not panic
 
+import ./emptying
 import ./front
 import ./limit { stop_at }
 import ./network as networks
@@ -28,6 +29,8 @@ pub type Volumes = accounts.Volumes
 pub type Pocket = pockets.Pocket
 pub type CurvePoint = pressure.CurvePoint
 pub type Burst = pressure.Burst
+pub type WithdrawalStep = emptying.WithdrawalStep
+pub type WithdrawalFate = emptying.WithdrawalFate
 
 // The water first reaches an outlet at `time`. If several outlets are also inlets, `outlet` is the
 // first of them in the network's `outlets`.
@@ -50,8 +53,16 @@ pub data Invasion {
   breakthrough: Breakthrough?,
 }
 
+// The second half of a pressure test. It has its own time, which starts again from 0.
+pub data Withdrawal {
+  // The emptying order.
+  steps: List<WithdrawalStep>,
+  // What becomes of each space.
+  fates: List<WithdrawalFate>,
+}
+
 // The pressure is raised to a limit, and lowered again.
-pub type PressureTest { pub readonly filling: Invasion }
+pub type PressureTest { pub readonly filling: Invasion, pub readonly withdrawal: Withdrawal }
 
 // Lets the water in, and follows it until no passage is eligible.
 pub fn invade(network: Network) -> Invasion fails InvalidNetwork {
@@ -88,12 +99,15 @@ pub fn invade(network: Network) -> Invasion fails InvalidNetwork {
 }
 
 // Lets the water in as `invade` does, but stops before the first step that needs more than `limit`.
+// Then withdraws it until no space can empty.
 pub fn pressure_test(network: Network, limit: Int? = none) -> PressureTest fails InvalidNetwork {
   network.check()
   network.check_withdrawal()
   links = network.links()
   history = trapping.trap_air(network, links, front.sweep(network, links))
-  PressureTest { filling: report(network, links, stop_at(history, limit)) }
+  filling = report(network, links, stop_at(history, limit))
+  emptying.Emptying { steps, fates } = emptying.withdraw(network, links, filling.fates)
+  PressureTest { filling, withdrawal: Withdrawal { steps, fates } }
 }
 
 // The filled volume before the first filling step that needs more than `pressure`, or else at the

@@ -1,6 +1,7 @@
 import invasion { Invasion, Network, Passage, Space, invade, pressure_test }
 import random
 import ./model
+import ./withdrawal_model
 
 fn expect_same_as_model(network: Network) {
   expect_same_filling(network, invade(network), model.replay(network))
@@ -224,6 +225,16 @@ fn expect_same_test(network: Network, limit: Int?) {
   expect_same_filling(network, run.filling, filling)
   for pressure in pressures_near(filling.steps.map(step => step.pressure)) {
     expect run.filled_going_up(pressure) == model.filled_going_up(network, filling, pressure)
+  }
+
+  withdrawal = run.withdrawal
+  expected = withdrawal_model.replay(network, filling)
+  expect withdrawal.steps == expected.steps
+  for time, states in expected.states {
+    expect withdrawal.fates.map(fate => fate.state_at(time)) == states
+    for space, fate in withdrawal.fates {
+      expect fate.is_stranded_at(time) == expected.stranded[time].has(space)
+    }
   }
 }
 

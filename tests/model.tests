@@ -94,7 +94,7 @@ fn trap_cut_off_air(network: Network, edit states: [State]) {
 }
 
 // The spaces that air can get to from any of `starts` without crossing water.
-fn connected_air(network: Network, states: [State], starts: [Int]) -> Set<Int> {
+pub fn connected_air(network: Network, states: [State], starts: [Int]) -> Set<Int> {
   var found = Set.of(starts.filter(space => states[space] != :filled))
   loop {
     size_before = found.size

@@ -1,6 +1,6 @@
 // Pressure tests that were worked out by hand.
 
-import invasion { Network, Passage, Space, Volumes, invade, pressure_test }
+import invasion { Network, Passage, PressureTest, Space, Volumes, invade, pressure_test }
 
 // Space 0 is the inlet. Each passage is its two ends and its resistance.
 fn stone(volumes: [Int], releases: [Int], passages: [(Int, Int, Int)], outlet: Int) -> Network {
@@ -50,4 +50,80 @@ test "a withdrawal pressure that's out of range is refused at any limit, but onl
   // Any flaw that a plain invasion refuses comes first.
   network.outlets.push(2)
   expect pressure_test(network) fails :unknown_outlet(2)
+}
+
+fn emptied(run: PressureTest) -> List<(Size, Int)> {
+  run.withdrawal.steps.map(step => (step.space, step.pressure))
+}
+
+test "the air comes back through a filled outlet, and frees the pocket" {
+  run = pressure_test(side_pocket())
+  expect emptied(run) == [(2, 40), (1, 30)]
+  expect run.withdrawal.fates == [:stays_filled, :emptied(2), :emptied(1), :freed(2)]
+}
+
+test "the withdrawal begins wherever the limit stopped the filling" {
+  run = pressure_test(side_pocket(), limit: 50)
+  expect emptied(run) == [(1, 30)]
+  expect run.withdrawal.fates == [:stays_filled, :emptied(1), :stays_open, :freed(1)]
+  expect emptied(pressure_test(side_pocket(), limit: 49)) == []
+}
+
+// A row of four spaces, where the air can get at the second and the last.
+fn long_finger(releases: [Int] = [0, 8, 5, 5, 0]) -> Network {
+  passages = [(0, 1, 10), (1, 2, 20), (2, 3, 30), (1, 4, 99), (3, 4, 99)]
+  stone([1, 2, 4, 8, 16], releases, passages, outlet: 4)
+}
+
+test "water that's cut off from the inlet is stranded, and never empties" {
+  run = pressure_test(long_finger(), limit: 30)
+  expect run.filling.steps.map(step => step.to) == [1, 2, 3]
+  expect emptied(run) == [(1, 8)]
+  expect run.withdrawal.fates
+    == [:stays_filled, :emptied(1), :stranded(1), :stranded(1), :stays_open]
+}
+
+test "of equal pressures, the space that was filled last empties first" {
+  run = pressure_test(long_finger([0, 0, 0, 0, 0]), limit: 30)
+  expect emptied(run) == [(3, 0), (2, 0), (1, 0)]
+}
+
+test "water can leave by a passage that it never took" {
+  var network = long_finger()
+  network.passages.push(Passage { a: 0, b: 3, resistance: 99 })
+  run = pressure_test(network, limit: 30)
+  expect emptied(run) == [(1, 8), (3, 5)]
+  expect run.withdrawal.fates
+    == [:stays_filled, :emptied(1), :stranded(2), :emptied(2), :stays_open]
+}
+
+// Space 4 is trapped between spaces 2 and 3, and the air can only get to it through space 2.
+fn guarded_pocket(release_of_2: Int) -> Network {
+  passages = [(0, 1, 10), (1, 2, 20), (0, 3, 15), (2, 4, 99), (3, 4, 99), (1, 5, 99), (2, 5, 99)]
+  stone([1, 2, 4, 8, 16, 32], [0, 9, release_of_2, 7, 0, 0], passages, outlet: 5)
+}
+
+test "a pocket behind stranded water is never freed, so the water around it stays" {
+  run = pressure_test(guarded_pocket(8), limit: 30)
+  expect run.filling.steps.map(step => step.to) == [1, 3, 2]
+  expect emptied(run) == [(1, 9)]
+  expect run.withdrawal.fates
+    == [:stays_filled, :emptied(1), :stranded(1), :stays_filled, :stays_trapped, :stays_open]
+}
+
+test "a pocket that's freed lets the air at the water around it" {
+  run = pressure_test(guarded_pocket(10), limit: 30)
+  expect emptied(run) == [(2, 10), (1, 9), (3, 7)]
+  expect run.withdrawal.fates[4] == :freed(1)
+}
+
+test "gravity counts on the way down too" {
+  passages = [(0, 1, 30), (0, 2, 10), (1, 3, 99), (2, 3, 99)]
+  var network = stone([1, 2, 4, 8], [0, 15, 0, 0], passages, outlet: 3)
+  network.gravity = 10
+  network.spaces[1].height = -1
+  network.spaces[2].height = 2
+  run = pressure_test(network, limit: 50)
+  expect run.filling.steps.map(step => (step.to, step.pressure)) == [(1, 20), (2, 30)]
+  expect emptied(run) == [(2, 20), (1, 5)]
 }

@@ -1,0 +1,68 @@
+// Withdraws the water, one space at a time.
+
+import ./front { end_of_time }
+import ./network { Links, Network }
+import ./retreat { Candidate, Retreat, rehearse }
+import ./supply { Supply }
+import ./trapping { Fate, State }
+
+// `space` empties at `pressure`, which is its release pressure plus gravity times its height.
+pub data WithdrawalStep { space: Size, pressure: Int }
+
+// What the withdrawal does to a space. A time is the number of its steps that have been taken.
+pub type WithdrawalFate =
+  | stays_filled
+  | emptied(time: Size)
+  | stranded(time: Size)
+  | stays_trapped
+  | freed(time: Size)
+  | stays_open
+
+// Stranded water counts as filled, as it does in the volumes.
+pub fn WithdrawalFate.state_at(self, time: Int) -> State {
+  match self {
+    :stays_filled | :stranded(_) => :filled
+    :emptied(since) => if since <= time { :open } else { :filled }
+    :stays_trapped => :trapped
+    :freed(since) => if since <= time { :open } else { :trapped }
+    :stays_open => :open
+  }
+}
+
+// Whether the space holds water that has no route to an inlet.
+pub fn WithdrawalFate.is_stranded_at(self, time: Int) -> Bool {
+  self is :stranded(since) and since <= time
+}
+
+internal data Emptying { steps: List<WithdrawalStep>, fates: List<WithdrawalFate> }
+
+// `start` has the fates at the end of the filling.
+internal fn withdraw(network: Network, links: Links, start: [Fate]) -> Emptying {
+  var retreat = Retreat.new(network, links, start)
+  var supply = Supply.new(network, links, retreat.dry_from, rehearse(network, links, start))
+  var steps = List<WithdrawalStep>()
+  while retreat.next_candidate() is some(Candidate { pressure, space, .. }) {
+    // The water may have been stranded before its turn came.
+    if supply.fed_until[space] != end_of_time { continue }
+    steps.push(WithdrawalStep { space, pressure })
+    retreat.empty(network, links, start, space, steps.size)
+    supply.cut(proof_only(network), links, retreat.dry_from, space)
+  }
+
+  fates = List.filled_by(start.size, space => {
+    fate_of(start[space], retreat.open_from[space], supply.fed_until[space])
+  })
+
+  Emptying { steps, fates }
+}
+
+fn fate_of(start: Fate, open_from: Int, fed_until: Int) -> WithdrawalFate {
+  match start {
+    :filled(_) if open_from != end_of_time => :emptied(open_from)
+    :filled(_) if fed_until != end_of_time => :stranded(fed_until)
+    :filled(_) => :stays_filled
+    :trapped(_) if open_from != end_of_time => :freed(open_from)
+    :trapped(_) => :stays_trapped
+    :open => :stays_open
+  }
+}

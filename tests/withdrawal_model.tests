@@ -1,0 +1,56 @@
+// A slow, literal reading of the rules for withdrawal. It calls nothing in the package, and
+// searches the whole network for open air and for stranded water after every step.
+
+import invasion { Network, State, WithdrawalStep }
+import ./model
+
+// `states` and `stranded` have the spaces as they are at time 0, and then after each step.
+pub data Replay { steps: List<WithdrawalStep>, states: List<List<State>>, stranded: List<Set<Int>> }
+
+pub fn replay(network: Network, filling: model.Replay) -> Replay {
+  var states = copy filling.states[filling.steps.size]
+  var run = Replay { steps: [], states: [], stranded: [] }
+  loop {
+    fed = connected_water(network, states, network.inlets)
+    spaces = List.filled_by(states.size, space => Int(space))
+    run.states.push(states)
+    run.stranded.push(
+      Set.of(spaces.filter(space => states[space] == :filled and not fed.has(space)))
+    )
+
+    ready = spaces.filter(space => fed.has(space) and can_let_air_in(network, states, space))
+    space = ready.max_by(space => {
+      (pressure_of(network, space), filling.steps.find_where(step => step.to == space) else -1)
+    }) else return run
+
+    run.steps.push(WithdrawalStep { space, pressure: pressure_of(network, space) })
+    states[space] = :open
+    for freed in model.connected_air(network, states, [space]) { states[freed] = :open }
+  }
+}
+
+fn pressure_of(network: Network, space: Int) -> Int {
+  Int(network.spaces[space].release_pressure + model.weight(network, space))
+}
+
+fn can_let_air_in(network: Network, states: [State], space: Int) -> Bool {
+  if network.inlets.has(space) { return false }
+  network.outlets.has(space) or network.passages.any(passage => {
+    (passage.a == space and states[passage.b] == :open)
+      or (passage.b == space and states[passage.a] == :open)
+  })
+}
+
+// The spaces that a route through water joins to any of `starts`, which hold water.
+fn connected_water(network: Network, states: [State], starts: [Int]) -> Set<Int> {
+  var found = Set.of(starts)
+  loop {
+    size_before = found.size
+    for passage in network.passages {
+      if found.has(passage.a) and states[passage.b] == :filled { found.add(passage.b) }
+      if found.has(passage.b) and states[passage.a] == :filled { found.add(passage.a) }
+    }
+
+    if found.size == size_before { return found }
+  }
+}
