@@ -15,6 +15,7 @@ import ./network as networks
 import ./pockets { find_pockets }
 import ./pressure { find_bursts, pressure_curve }
 import ./rules
+import ./tally
 import ./trapping
 import ./volumes as accounts { volumes_over_time }
 
@@ -31,6 +32,7 @@ pub type CurvePoint = pressure.CurvePoint
 pub type Burst = pressure.Burst
 pub type WithdrawalStep = emptying.WithdrawalStep
 pub type WithdrawalFate = emptying.WithdrawalFate
+pub type WithdrawalVolumes = tally.WithdrawalVolumes
 
 // The water first reaches an outlet at `time`. If several outlets are also inlets, `outlet` is the
 // first of them in the network's `outlets`.
@@ -59,6 +61,13 @@ pub data Withdrawal {
   steps: List<WithdrawalStep>,
   // What becomes of each space.
   fates: List<WithdrawalFate>,
+  // The bodies of stranded water, in the order that they were cut off, and then by their lowest
+  // spaces.
+  stranded: List<Pocket>,
+  // For each of the filling's pockets, the time that it's freed, or none if it never is.
+  freed_at: List<Size?>,
+  // The volumes at each time, so there's one more of these than there are steps.
+  volumes: List<WithdrawalVolumes>,
 }
 
 // The pressure is raised to a limit, and lowered again.
@@ -107,7 +116,16 @@ pub fn pressure_test(network: Network, limit: Int? = none) -> PressureTest fails
   history = trapping.trap_air(network, links, front.sweep(network, links))
   filling = report(network, links, stop_at(history, limit))
   emptying.Emptying { steps, fates } = emptying.withdraw(network, links, filling.fates)
-  PressureTest { filling, withdrawal: Withdrawal { steps, fates } }
+  volumes = tally.withdrawal_volumes(network, fates, steps.size)
+  withdrawal = Withdrawal {
+    stranded: tally.find_stranded(network, links, fates),
+    freed_at: tally.freeing_times(filling.pockets, fates),
+    steps,
+    fates,
+    volumes,
+  }
+
+  PressureTest { filling, withdrawal }
 }
 
 // The filled volume before the first filling step that needs more than `pressure`, or else at the

@@ -6,7 +6,8 @@ import ./network { Exits, Links, Network, Route, Space, exits_of }
 import ./rules
 import ./trapping { Fate }
 
-// A connected body of air that was sealed off at `time`. Its spaces are in ascending order.
+// A connected body of air that was sealed off at `time`, or of water that was stranded then. Its
+// spaces are in ascending order.
 pub data Pocket { time: Size, spaces: List<Size>, volume: Int }
 
 const no_pocket = -1

@@ -236,6 +236,14 @@ fn expect_same_test(network: Network, limit: Int?) {
       expect fate.is_stranded_at(time) == expected.stranded[time].has(space)
     }
   }
+
+  expect withdrawal.volumes == withdrawal_model.volumes(network, expected)
+  expect withdrawal.stranded == withdrawal_model.stranded(network, expected)
+  expect withdrawal.freed_at
+    == run.filling.pockets.map(pocket => withdrawal_model.freed_at(expected, pocket))
+
+  total = network.spaces.sum(space => space.volume)
+  expect withdrawal.volumes.all(volumes => volumes.filled + volumes.trapped + volumes.open == total)
 }
 
 test "a pressure test of any small network goes as the model says" (

@@ -1,6 +1,6 @@
 // Pressure tests that were worked out by hand.
 
-import invasion { Network, Passage, PressureTest, Space, Volumes, invade, pressure_test }
+import invasion { Network, Passage, Pocket, PressureTest, Space, Volumes, invade, pressure_test }
 
 // Space 0 is the inlet. Each passage is its two ends and its resistance.
 fn stone(volumes: [Int], releases: [Int], passages: [(Int, Int, Int)], outlet: Int) -> Network {
@@ -56,16 +56,24 @@ fn emptied(run: PressureTest) -> List<(Size, Int)> {
   run.withdrawal.steps.map(step => (step.space, step.pressure))
 }
 
+// The filled, trapped, open and stranded volumes at each time of the withdrawal.
+fn volumes_down(run: PressureTest) -> List<(Int, Int, Int, Int)> {
+  run.withdrawal.volumes.map(now => (now.filled, now.trapped, now.open, now.stranded))
+}
+
 test "the air comes back through a filled outlet, and frees the pocket" {
   run = pressure_test(side_pocket())
   expect emptied(run) == [(2, 40), (1, 30)]
   expect run.withdrawal.fates == [:stays_filled, :emptied(2), :emptied(1), :freed(2)]
+  expect run.withdrawal.freed_at == [2] and run.withdrawal.stranded.is_empty()
+  expect volumes_down(run) == [(24, 7, 0, 0), (21, 7, 3, 0), (1, 0, 30, 0)]
 }
 
 test "the withdrawal begins wherever the limit stopped the filling" {
   run = pressure_test(side_pocket(), limit: 50)
   expect emptied(run) == [(1, 30)]
   expect run.withdrawal.fates == [:stays_filled, :emptied(1), :stays_open, :freed(1)]
+  expect run.withdrawal.freed_at == [1]
   expect emptied(pressure_test(side_pocket(), limit: 49)) == []
 }
 
@@ -81,6 +89,8 @@ test "water that's cut off from the inlet is stranded, and never empties" {
   expect emptied(run) == [(1, 8)]
   expect run.withdrawal.fates
     == [:stays_filled, :emptied(1), :stranded(1), :stranded(1), :stays_open]
+  expect run.withdrawal.stranded == [Pocket { time: 1, spaces: [2, 3], volume: 12 }]
+  expect volumes_down(run).last() == (13, 0, 18, 12)
 }
 
 test "of equal pressures, the space that was filled last empties first" {
@@ -95,6 +105,7 @@ test "water can leave by a passage that it never took" {
   expect emptied(run) == [(1, 8), (3, 5)]
   expect run.withdrawal.fates
     == [:stays_filled, :emptied(1), :stranded(2), :emptied(2), :stays_open]
+  expect run.withdrawal.stranded == [Pocket { time: 2, spaces: [2], volume: 4 }]
 }
 
 // Space 4 is trapped between spaces 2 and 3, and the air can only get to it through space 2.
@@ -109,12 +120,15 @@ test "a pocket behind stranded water is never freed, so the water around it stay
   expect emptied(run) == [(1, 9)]
   expect run.withdrawal.fates
     == [:stays_filled, :emptied(1), :stranded(1), :stays_filled, :stays_trapped, :stays_open]
+  expect run.withdrawal.freed_at == [none]
+  expect volumes_down(run).last() == (13, 16, 34, 4)
 }
 
 test "a pocket that's freed lets the air at the water around it" {
   run = pressure_test(guarded_pocket(10), limit: 30)
   expect emptied(run) == [(2, 10), (1, 9), (3, 7)]
-  expect run.withdrawal.fates[4] == :freed(1)
+  expect run.withdrawal.fates[4] == :freed(1) and run.withdrawal.freed_at == [1]
+  expect volumes_down(run).last() == (1, 0, 62, 0)
 }
 
 test "gravity counts on the way down too" {
@@ -126,4 +140,14 @@ test "gravity counts on the way down too" {
   run = pressure_test(network, limit: 50)
   expect run.filling.steps.map(step => (step.to, step.pressure)) == [(1, 20), (2, 30)]
   expect emptied(run) == [(2, 20), (1, 5)]
+}
+
+test "one step can strand several bodies of water, which come in the order of their lowest spaces" {
+  passages = [(0, 1, 1), (1, 4, 1), (4, 2, 1), (1, 3, 1), (1, 5, 9), (2, 5, 9), (3, 5, 9)]
+  run = pressure_test(
+    stone([1, 2, 4, 8, 16, 32], [0, 1, 0, 0, 0, 0], passages, outlet: 5),
+    limit: 1,
+  )
+  expect run.withdrawal.stranded
+    == [Pocket { time: 1, spaces: [2, 4], volume: 20 }, Pocket { time: 1, spaces: [3], volume: 8 }]
 }

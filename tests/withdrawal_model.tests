@@ -1,7 +1,7 @@
 // A slow, literal reading of the rules for withdrawal. It calls nothing in the package, and
 // searches the whole network for open air and for stranded water after every step.
 
-import invasion { Network, State, WithdrawalStep }
+import invasion { Network, Pocket, State, Volumes, WithdrawalStep, WithdrawalVolumes }
 import ./model
 
 // `states` and `stranded` have the spaces as they are at time 0, and then after each step.
@@ -53,4 +53,31 @@ fn connected_water(network: Network, states: [State], starts: [Int]) -> Set<Int>
 
     if found.size == size_before { return found }
   }
+}
+
+pub fn volumes(network: Network, run: Replay) -> List<WithdrawalVolumes> {
+  List.filled_by(run.states.size, time => {
+    Volumes { filled, trapped, open } = model.volumes(network, run.states[time])
+    stranded = run.stranded[time].keys().sum(space => network.spaces[space].volume)
+    WithdrawalVolumes { filled, trapped, open, stranded }
+  })
+}
+
+// Each body of water, as it is at the moment when it's cut off.
+pub fn stranded(network: Network, run: Replay) -> List<Pocket> {
+  var bodies = List<Pocket>()
+  for time, states in run.states {
+    for space in run.stranded[time].keys().sorted() {
+      if bodies.any(body => body.spaces.has(space)) { continue }
+      spaces = connected_water(network, states, [space]).keys().sorted().map(member => Size(member))
+      volume = spaces.sum(member => network.spaces[member].volume)
+      bodies.push(Pocket { time, spaces, volume })
+    }
+  }
+
+  bodies
+}
+
+pub fn freed_at(run: Replay, pocket: Pocket) -> Size? {
+  try run.states.find_where(states => pocket.spaces.all(space => states[space] == :open))
 }
