@@ -13,7 +13,7 @@ import ./front
 import ./limit { stop_at }
 import ./network as networks
 import ./pockets { find_pockets }
-import ./pressure { find_bursts, pressure_curve }
+import ./pressure { falling_bursts, falling_curve, find_bursts, pressure_curve }
 import ./rules
 import ./tally
 import ./trapping
@@ -33,6 +33,7 @@ pub type Burst = pressure.Burst
 pub type WithdrawalStep = emptying.WithdrawalStep
 pub type WithdrawalFate = emptying.WithdrawalFate
 pub type WithdrawalVolumes = tally.WithdrawalVolumes
+pub type WithdrawalPoint = pressure.WithdrawalPoint
 
 // The water first reaches an outlet at `time`. If several outlets are also inlets, `outlet` is the
 // first of them in the network's `outlets`.
@@ -68,6 +69,10 @@ pub data Withdrawal {
   freed_at: List<Size?>,
   // The volumes at each time, so there's one more of these than there are steps.
   volumes: List<WithdrawalVolumes>,
+  // A point for each step.
+  curve: List<WithdrawalPoint>,
+  // Every step is in exactly one of these.
+  bursts: List<Burst>,
 }
 
 // The pressure is raised to a limit, and lowered again.
@@ -120,6 +125,8 @@ pub fn pressure_test(network: Network, limit: Int? = none) -> PressureTest fails
   withdrawal = Withdrawal {
     stranded: tally.find_stranded(network, links, fates),
     freed_at: tally.freeing_times(filling.pockets, fates),
+    curve: falling_curve(steps, volumes),
+    bursts: falling_bursts(steps, volumes),
     steps,
     fates,
     volumes,
@@ -132,6 +139,12 @@ pub fn pressure_test(network: Network, limit: Int? = none) -> PressureTest fails
 // end of the filling.
 pub fn PressureTest.filled_going_up(self, pressure: Int) -> Int {
   @filling.volumes[@filling.curve.partition_point(point => point.peak <= pressure)].filled
+}
+
+// The filled volume before the first withdrawal step whose pressure is less than `pressure`, or
+// else at the end of the withdrawal.
+pub fn PressureTest.filled_going_down(self, pressure: Int) -> Int {
+  @withdrawal.volumes[@withdrawal.curve.partition_point(point => point.lowest >= pressure)].filled
 }
 
 fn report(network: Network, links: networks.Links, take history: trapping.History) -> Invasion {

@@ -1,6 +1,8 @@
 // The curve of pressure against filled volume, and the bursts in it.
 
+import ./emptying { WithdrawalStep }
 import ./front { Step }
+import ./tally { WithdrawalVolumes }
 import ./volumes { Volumes }
 
 // One step's point on the curve. `filled` is the volume of water once the step is taken. `pressure`
@@ -8,8 +10,12 @@ import ./volumes { Volumes }
 // most that any step has needed so far, which is the curve for a pressure that's only ever raised.
 pub data CurvePoint { filled: Int, pressure: Int, peak: Int }
 
+// The same for a step of a withdrawal, where `lowest` is the least pressure of any step so far.
+pub data WithdrawalPoint { filled: Int, pressure: Int, lowest: Int }
+
 // The steps `steps[start..end]`, which fill `volume` in one rush once `pressure` is reached. The
 // first needs more pressure than any step before it, and the others need no more than the first.
+// In a withdrawal they empty `volume`, and it's a lower pressure that begins a burst.
 pub data Burst { start: Size, end: Size, pressure: Int, volume: Int }
 
 internal fn pressure_curve(steps: [Step], volumes: [Volumes]) -> List<CurvePoint> {
@@ -40,6 +46,36 @@ internal fn find_bursts(steps: [Step], volumes: [Volumes]) -> List<Burst> {
     var end = start + 1
     while end < steps.size and steps[end].pressure <= pressure { end += 1 }
     bursts.push(Burst { start, end, pressure, volume: volumes[end].filled - volumes[start].filled })
+    start = end
+  }
+
+  bursts
+}
+
+internal fn falling_curve(
+  steps: [WithdrawalStep],
+  volumes: [WithdrawalVolumes],
+) -> List<WithdrawalPoint> {
+  var curve = List<WithdrawalPoint>(), lowest = Int.max_value()
+  for index, step in steps {
+    lowest = min(lowest, step.pressure)
+    curve.push(WithdrawalPoint {
+      filled: volumes[index + 1].filled,
+      pressure: step.pressure,
+      lowest,
+    })
+  }
+
+  curve
+}
+
+internal fn falling_bursts(steps: [WithdrawalStep], volumes: [WithdrawalVolumes]) -> List<Burst> {
+  var bursts = List<Burst>(), start = 0
+  while start < steps.size {
+    pressure = steps[start].pressure
+    var end = start + 1
+    while end < steps.size and steps[end].pressure >= pressure { end += 1 }
+    bursts.push(Burst { start, end, pressure, volume: volumes[start].filled - volumes[end].filled })
     start = end
   }
 

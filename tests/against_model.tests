@@ -241,6 +241,12 @@ fn expect_same_test(network: Network, limit: Int?) {
   expect withdrawal.stranded == withdrawal_model.stranded(network, expected)
   expect withdrawal.freed_at
     == run.filling.pockets.map(pocket => withdrawal_model.freed_at(expected, pocket))
+  expect withdrawal.curve == withdrawal_model.curve(network, expected)
+  expect withdrawal.bursts == withdrawal_model.bursts(network, expected)
+  for pressure in pressures_near(expected.steps.map(step => step.pressure)) {
+    expect run.filled_going_down(pressure)
+      == withdrawal_model.filled_going_down(network, expected, pressure)
+  }
 
   total = network.spaces.sum(space => space.volume)
   expect withdrawal.volumes.all(volumes => volumes.filled + volumes.trapped + volumes.open == total)

@@ -1,6 +1,8 @@
 // Pressure tests that were worked out by hand.
 
-import invasion { Network, Passage, Pocket, PressureTest, Space, Volumes, invade, pressure_test }
+import invasion {
+  Burst, Network, Passage, Pocket, PressureTest, Space, Volumes, invade, pressure_test,
+}
 
 // Space 0 is the inlet. Each passage is its two ends and its resistance.
 fn stone(volumes: [Int], releases: [Int], passages: [(Int, Int, Int)], outlet: Int) -> Network {
@@ -36,7 +38,7 @@ test "nothing happens below the first step's pressure" {
   run = pressure_test(side_pocket(), limit: 49)
   expect run.filling.steps.is_empty() and run.filling.pockets.is_empty()
   pressure = each(Int.min_value(), 0, 49, 50, Int.max_value())
-  expect run.filled_going_up(pressure) == 1
+  expect run.filled_going_up(pressure) == 1 and run.filled_going_down(pressure) == 1
 }
 
 test "a withdrawal pressure that's out of range is refused at any limit, but only by a test" {
@@ -67,6 +69,12 @@ test "the air comes back through a filled outlet, and frees the pocket" {
   expect run.withdrawal.fates == [:stays_filled, :emptied(2), :emptied(1), :freed(2)]
   expect run.withdrawal.freed_at == [2] and run.withdrawal.stranded.is_empty()
   expect volumes_down(run) == [(24, 7, 0, 0), (21, 7, 3, 0), (1, 0, 30, 0)]
+  expect run.withdrawal.bursts == [
+    Burst { start: 0, end: 1, pressure: 40, volume: 3 },
+    Burst { start: 1, end: 2, pressure: 30, volume: 20 },
+  ]
+
+  expect [41, 40, 30].map(pressure => run.filled_going_down(pressure)) == [24, 21, 1]
 }
 
 test "the withdrawal begins wherever the limit stopped the filling" {
@@ -96,6 +104,7 @@ test "water that's cut off from the inlet is stranded, and never empties" {
 test "of equal pressures, the space that was filled last empties first" {
   run = pressure_test(long_finger([0, 0, 0, 0, 0]), limit: 30)
   expect emptied(run) == [(3, 0), (2, 0), (1, 0)]
+  expect run.withdrawal.bursts == [Burst { start: 0, end: 3, pressure: 0, volume: 14 }]
 }
 
 test "water can leave by a passage that it never took" {
@@ -129,6 +138,16 @@ test "a pocket that's freed lets the air at the water around it" {
   expect emptied(run) == [(2, 10), (1, 9), (3, 7)]
   expect run.withdrawal.fates[4] == :freed(1) and run.withdrawal.freed_at == [1]
   expect volumes_down(run).last() == (1, 0, 62, 0)
+}
+
+test "a burst on the way down lasts until a step's pressure is lower than its first's" {
+  passages = [(0, 1, 10), (1, 2, 30), (2, 3, 20), (3, 4, 90)]
+  run = pressure_test(stone([1, 2, 4, 8, 16], [0, 8, 5, 5, 0], passages, outlet: 4), limit: 30)
+  expect emptied(run) == [(3, 5), (2, 5), (1, 8)]
+  expect run.withdrawal.bursts == [Burst { start: 0, end: 3, pressure: 5, volume: 14 }]
+  expect run.withdrawal.curve.map(point => (point.filled, point.pressure, point.lowest))
+    == [(7, 5, 5), (3, 5, 5), (1, 8, 5)]
+  expect run.filled_going_down(6) == 15 and run.filled_going_down(5) == 1
 }
 
 test "gravity counts on the way down too" {

@@ -1,7 +1,9 @@
 // A slow, literal reading of the rules for withdrawal. It calls nothing in the package, and
 // searches the whole network for open air and for stranded water after every step.
 
-import invasion { Network, Pocket, State, Volumes, WithdrawalStep, WithdrawalVolumes }
+import invasion {
+  Burst, Network, Pocket, State, Volumes, WithdrawalPoint, WithdrawalStep, WithdrawalVolumes,
+}
 import ./model
 
 // `states` and `stranded` have the spaces as they are at time 0, and then after each step.
@@ -80,4 +82,33 @@ pub fn stranded(network: Network, run: Replay) -> List<Pocket> {
 
 pub fn freed_at(run: Replay, pocket: Pocket) -> Size? {
   try run.states.find_where(states => pocket.spaces.all(space => states[space] == :open))
+}
+
+pub fn curve(network: Network, run: Replay) -> List<WithdrawalPoint> {
+  pressures = run.steps.map(step => step.pressure)
+  List.filled_by(pressures.size, index => WithdrawalPoint {
+    filled: model.volumes(network, run.states[index + 1]).filled,
+    pressure: pressures[index],
+    lowest: pressures[..index + 1].sorted()[0],
+  })
+}
+
+pub fn bursts(network: Network, run: Replay) -> List<Burst> {
+  var bursts = List<Burst>()
+  for index, step in run.steps {
+    if run.steps[..index].all(earlier => step.pressure < earlier.pressure) {
+      bursts.push(Burst { start: index, end: index, pressure: step.pressure, volume: 0 })
+    }
+
+    edit burst = bursts[bursts.size - 1]
+    burst.end += 1
+    burst.volume += network.spaces[step.space].volume
+  }
+
+  bursts
+}
+
+pub fn filled_going_down(network: Network, run: Replay, pressure: Int) -> Int {
+  time = run.steps.find_where(step => step.pressure < pressure) else run.steps.size
+  model.volumes(network, run.states[time]).filled
 }
