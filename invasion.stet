@@ -89,22 +89,8 @@ pub fn invade(network: Network) -> Invasion fails InvalidNetwork {
 
   claim if network.has_flaw(:too_large) { fails :too_large }
   claim if succeeds {
-    rules.fills_by_steps(network, result.steps, result.fates)
-      and rules.always_takes_easiest(network, result.steps, result.fates)
+    result.is_filling_of(network)
       and rules.has_nothing_eligible(network, result.fates, result.steps.size)
-      and rules.traps_just_cut_off_air(network, result.steps, result.fates)
-      and rules.spares_cut_off_air(network, result.steps, result.fates)
-      and rules.seals_neighbors_together(network, result.fates)
-      and rules.fills_no_space_twice(network, result.steps)
-      and result.volumes.size == result.steps.size + 1
-      and rules.accounts_for_volume(network, result.fates, result.volumes)
-      and pockets.hold_the_trapped_air(network.spaces, result.fates, result.pockets)
-      and pockets.are_whole(network, result.fates, result.pockets)
-      and pockets.are_connected(network, result.fates, result.pockets)
-      and pockets.are_in_order(result.pockets)
-      and is_first_breakthrough(network.outlets, result.fates, result.breakthrough)
-      and pressure.is_curve_of(result.steps, result.volumes, result.curve)
-      and pressure.are_bursts_of(result.steps, result.volumes, result.bursts)
   }
 
   network.check()
@@ -115,11 +101,22 @@ pub fn invade(network: Network) -> Invasion fails InvalidNetwork {
 // Lets the water in as `invade` does, but stops before the first step that needs more than `limit`.
 // Then withdraws it until no space can empty.
 pub fn pressure_test(network: Network, limit: Int? = none) -> PressureTest fails InvalidNetwork {
+  claim succeeds == (network.is_valid() and network.can_withdraw(network.spaces.size))
+  claim if fails reason {
+    network.has_flaw(reason) and (reason is :withdrawal_overflow(_)) == network.is_valid()
+  }
+
+  claim if network.has_flaw(:too_large) { fails :too_large }
+  claim if succeeds {
+    result.filling.is_filling_of(network)
+      and rules.stops_at_limit(network, result.filling.steps, result.filling.fates, limit)
+  }
+
   network.check()
   network.check_withdrawal()
   links = network.links()
   history = trapping.trap_air(network, links, front.sweep(network, links))
-  filling = report(network, links, stop_at(history, limit))
+  filling = report(network, links, stop_at(proof_only(network), history, limit))
   emptying.Emptying { steps, fates } = emptying.withdraw(network, links, filling.fates)
   volumes = tally.withdrawal_volumes(network, fates, steps.size)
   withdrawal = Withdrawal {
@@ -148,6 +145,10 @@ pub fn PressureTest.filled_going_down(self, pressure: Int) -> Int {
 }
 
 fn report(network: Network, links: networks.Links, take history: trapping.History) -> Invasion {
+  proved require network.is_valid() and network.has_links(links) and history.follows_rules(network)
+  claim result.steps == (old history).steps and result.fates == (old history).fates
+  claim result.is_filling_of(network)
+
   trapping.History { steps, fates } = take history
   proof rules.neighbors_are_sealed_together(network, steps, fates)
   volumes = volumes_over_time(network, fates, steps.size)
@@ -176,6 +177,25 @@ fn first_breakthrough(outlets: [Int], fates: [Fate]) -> Breakthrough? {
   }
 
   first
+}
+
+// All that's true of a filling, wherever it stops.
+spec fn Invasion.is_filling_of(self, network: Network) -> Bool {
+  rules.fills_by_steps(network, @steps, @fates)
+    and rules.always_takes_easiest(network, @steps, @fates)
+    and rules.traps_just_cut_off_air(network, @steps, @fates)
+    and rules.spares_cut_off_air(network, @steps, @fates)
+    and rules.seals_neighbors_together(network, @fates)
+    and rules.fills_no_space_twice(network, @steps)
+    and @volumes.size == @steps.size + 1
+    and rules.accounts_for_volume(network, @fates, @volumes)
+    and pockets.hold_the_trapped_air(network.spaces, @fates, @pockets)
+    and pockets.are_whole(network, @fates, @pockets)
+    and pockets.are_connected(network, @fates, @pockets)
+    and pockets.are_in_order(@pockets)
+    and is_first_breakthrough(network.outlets, @fates, @breakthrough)
+    and pressure.is_curve_of(@steps, @volumes, @curve)
+    and pressure.are_bursts_of(@steps, @volumes, @bursts)
 }
 
 // The outlet is the first in the list that's filled at that time, and no outlet is filled sooner.

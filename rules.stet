@@ -1,5 +1,5 @@
 // The rules of SPEC.md, in terms of what a caller can see: the network and the invasion's fields.
-// `invade` claims each of them. They're only for proofs, and are never compiled.
+// `invade` and `pressure_test` claim them. They're only for proofs, and are never compiled.
 
 part proofs/rules
 
@@ -44,6 +44,21 @@ internal spec fn is_easiest(network: Network, fates: [Fate], time: Int, step: St
 internal spec fn has_nothing_eligible(network: Network, fates: [Fate], time: Int) -> Bool {
   every passage: Int, from: Int, to: Int {
     not is_eligible(network, fates, time, passage, from, to)
+  }
+}
+
+// No step needs more than the limit, and every passage that's still eligible at the end does.
+internal spec fn stops_at_limit(
+  network: Network,
+  steps: [Step],
+  fates: [Fate],
+  limit: Int?,
+) -> Bool {
+  highest = limit else return has_nothing_eligible(network, fates, steps.size)
+  (every step in steps { step.pressure <= highest }) and every passage: Int, from: Int, to: Int {
+    if is_eligible(network, fates, steps.size, passage, from, to) {
+      network.exact_pressure(passage, to) > highest
+    }
   }
 }
 

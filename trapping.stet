@@ -173,3 +173,9 @@ fn reopen(
     }
   }
 }
+
+internal spec fn History.follows_rules(self, network: Network) -> Bool {
+  rules.fills_by_steps(network, @steps, @fates)
+    and rules.always_takes_easiest(network, @steps, @fates)
+    and rules.traps_just_cut_off_air(network, @steps, @fates)
+}

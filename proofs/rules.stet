@@ -46,3 +46,14 @@ proof fn route_is_way_out(network: Network, fates: [Fate], route: Route, space: 
   require every stop in route.stops { not is_in(:filled, fates, stop, time) }
   claim has_way_out(network, fates, space, time)
 }
+
+// A way out only depends on where the water is.
+internal proof fn way_out_carries_over(network: Network, one: [Fate], other: [Fate], time: Int) {
+  require every space: Int {
+    is_in(:filled, one, space, time) == is_in(:filled, other, space, time)
+  }
+
+  claim every space in 0..one.size {
+    has_way_out(network, one, space, time) == has_way_out(network, other, space, time)
+  }
+}
