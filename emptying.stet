@@ -2,7 +2,7 @@
 
 import ./front { end_of_time }
 import ./network { Links, Network }
-import ./retreat { Candidate, Retreat, rehearse }
+import ./retreat as retreats { Candidate, Retreat, rehearse }
 import ./supply { Supply }
 import ./trapping { Fate, State }
 
@@ -38,10 +38,15 @@ internal data Emptying { steps: List<WithdrawalStep>, fates: List<WithdrawalFate
 
 // `start` has the fates at the end of the filling.
 internal fn withdraw(network: Network, links: Links, start: [Fate]) -> Emptying {
+  proved require retreats.can_start(network, links, start)
+
   var retreat = Retreat.new(network, links, start)
   var supply = Supply.new(network, links, retreat.dry_from, rehearse(network, links, start))
   var steps = List<WithdrawalStep>()
-  while retreat.next_candidate() is some(Candidate { pressure, space, .. }) {
+  loop {
+    Candidate { pressure, space, .. } =
+      retreat.next_candidate(proof_only(network), proof_only(start), steps.size) else break
+
     // The water may have been stranded before its turn came.
     if supply.fed_until[space] != end_of_time { continue }
     steps.push(WithdrawalStep { space, pressure })

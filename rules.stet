@@ -107,6 +107,26 @@ internal spec fn fills_no_space_twice(network: Network, steps: [Step]) -> Bool {
   }
 }
 
+// What a withdrawal needs to know of the fates at the end of the filling.
+internal spec fn is_settled(network: Network, fates: [Fate]) -> Bool {
+  fates.size == network.spaces.size
+    and (every space, fate in fates { (fate is :filled(0)) == network.inlets.has(space) })
+    and (every outlet in network.outlets { fates.get(outlet) is not some(:trapped(_)) })
+    and (every space, fate in fates { fate is not :open or has_dry_route(network, fates, space) })
+    and every passage: Int, from: Int, to: Int {
+      if network.joins(passage, from, to) and fates[from] is :open { fates[to] is not :trapped(_) }
+    }
+}
+
+// Some route from the space to an outlet is never filled.
+internal spec fn has_dry_route(network: Network, fates: [Fate], space: Int) -> Bool {
+  opaque
+  any route: Route {
+    network.is_route(route, space)
+      and every stop in route.stops { fates.get(stop) is not some(:filled(_)) }
+  }
+}
+
 // Some route from the space to an outlet has no water in it.
 internal spec fn has_way_out(network: Network, fates: [Fate], space: Int, time: Int) -> Bool {
   opaque

@@ -57,3 +57,21 @@ internal proof fn way_out_carries_over(network: Network, one: [Fate], other: [Fa
     has_way_out(network, one, space, time) == has_way_out(network, other, space, time)
   }
 }
+
+internal proof fn filling_settles(network: Network, steps: [Step], fates: [Fate]) {
+  require network.is_valid(), seals_neighbors_together(network, fates)
+  require fills_by_steps(network, steps, fates), traps_just_cut_off_air(network, steps, fates)
+  claim is_settled(network, fates)
+
+  prove every outlet in network.outlets { fates.get(outlet) is not some(:trapped(_)) } by {
+    if fates[outlet] is :trapped(time) {
+      route_is_way_out(network, fates, Route { stops: [outlet] }, outlet, time)
+    }
+  }
+
+  prove every space, fate in fates {
+    if fate is :open {
+      has_way_out(network, fates, space, steps.size) and has_dry_route(network, fates, space)
+    }
+  }
+}
