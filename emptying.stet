@@ -44,14 +44,20 @@ internal fn withdraw(network: Network, links: Links, start: [Fate]) -> Emptying 
   var supply = Supply.new(network, links, retreat.dry_from, rehearse(network, links, start))
   var steps = List<WithdrawalStep>()
   loop {
+    decreases (retreat.dry_from.count(time => time == end_of_time), retreat.candidates.size)
+    invariant retreat.is_sound(network, start, steps.size)
+    invariant supply.is_sound(network, retreat.dry_from, steps.size)
+
     Candidate { pressure, space, .. } =
       retreat.next_candidate(proof_only(network), proof_only(start), steps.size) else break
 
     // The water may have been stranded before its turn came.
     if supply.fed_until[space] != end_of_time { continue }
     steps.push(WithdrawalStep { space, pressure })
+    spec dry_before = retreat.dry_from
     retreat.empty(network, links, start, space, steps.size)
-    supply.cut(proof_only(network), links, retreat.dry_from, space)
+    prove retreat.dry_from.with_item_at(space, end_of_time) == dry_before
+    supply.cut(proof_only(network), links, retreat.dry_from, space, steps.size)
   }
 
   fates = List.filled_by(start.size, space => {
@@ -62,6 +68,9 @@ internal fn withdraw(network: Network, links: Links, start: [Fate]) -> Emptying 
 }
 
 fn fate_of(start: Fate, open_from: Int, fed_until: Int) -> WithdrawalFate {
+  proved require open_from == end_of_time or 0 <= open_from <= 1 << 56
+  proved require fed_until == end_of_time or 0 <= fed_until <= 1 << 56
+
   match start {
     :filled(_) if open_from != end_of_time => :emptied(open_from)
     :filled(_) if fed_until != end_of_time => :stranded(fed_until)

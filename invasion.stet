@@ -117,6 +117,7 @@ pub fn pressure_test(network: Network, limit: Int? = none) -> PressureTest fails
   links = network.links()
   history = trapping.trap_air(network, links, front.sweep(network, links))
   filling = report(network, links, stop_at(proof_only(network), history, limit))
+  proof rules.filling_settles(network, filling.steps, filling.fates)
   emptying.Emptying { steps, fates } = emptying.withdraw(network, links, filling.fates)
   volumes = tally.withdrawal_volumes(network, fates, steps.size)
   withdrawal = Withdrawal {

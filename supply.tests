@@ -7,7 +7,7 @@ fn fed_times(network: Network, order: [Size], expected: [Int]) -> List<Int> {
   var supply = Supply.new(network, links, dry_from, expected)
   for index, space in order {
     dry_from[space] = index + 1
-    supply.cut(proof_only(network), links, dry_from, space)
+    supply.cut(proof_only(network), links, dry_from, space, index + 1)
   }
 
   supply.fed_until
