@@ -1,10 +1,14 @@
 // Withdraws the water, one space at a time.
 
+part proofs/emptying
+
 import ./front { end_of_time }
 import ./network { Links, Network }
 import ./retreat as retreats { Candidate, Retreat, rehearse }
-import ./supply { Supply }
+import ./rules
+import ./supply as supplies { Supply }
 import ./trapping { Fate, State }
+import ./withdrawal_rules
 
 // `space` empties at `pressure`, which is its release pressure plus gravity times its height.
 pub data WithdrawalStep { space: Size, pressure: Int }
@@ -20,6 +24,9 @@ pub type WithdrawalFate =
 
 // Stranded water counts as filled, as it does in the volumes.
 pub fn WithdrawalFate.state_at(self, time: Int) -> State {
+  // The rules are all written in terms of `is_in`, so this makes them true of what a caller reads.
+  claim withdrawal_rules.is_in(result, [self], 0, time)
+
   match self {
     :stays_filled | :stranded(_) => :filled
     :emptied(since) => if since <= time { :open } else { :filled }
@@ -31,6 +38,8 @@ pub fn WithdrawalFate.state_at(self, time: Int) -> State {
 
 // Whether the space holds water that has no route to an inlet.
 pub fn WithdrawalFate.is_stranded_at(self, time: Int) -> Bool {
+  claim result == withdrawal_rules.is_stranded([self], 0, time)
+
   self is :stranded(since) and since <= time
 }
 
@@ -39,6 +48,13 @@ internal data Emptying { steps: List<WithdrawalStep>, fates: List<WithdrawalFate
 // `start` has the fates at the end of the filling.
 internal fn withdraw(network: Network, links: Links, start: [Fate]) -> Emptying {
   proved require retreats.can_start(network, links, start)
+  claim withdrawal_rules.starts_from(start, result.fates)
+  claim withdrawal_rules.empties_by_steps(network, result.steps, result.fates)
+  claim withdrawal_rules.always_takes_highest(network, start, result.steps, result.fates)
+  claim withdrawal_rules.has_nothing_to_empty(network, result.fates, result.steps.size)
+  claim withdrawal_rules.strands_just_cut_off_water(network, result.steps, result.fates)
+  claim withdrawal_rules.spares_cut_off_water(network, result.steps, result.fates)
+  claim withdrawal_rules.opens_just_vented_air(network, result.steps, result.fates)
 
   var retreat = Retreat.new(network, links, start)
   var supply = Supply.new(network, links, retreat.dry_from, rehearse(network, links, start))
@@ -47,6 +63,11 @@ internal fn withdraw(network: Network, links: Links, start: [Fate]) -> Emptying 
     decreases (retreat.dry_from.count(time => time == end_of_time), retreat.candidates.size)
     invariant retreat.is_sound(network, start, steps.size)
     invariant supply.is_sound(network, retreat.dry_from, steps.size)
+    invariant is_record(network, steps, retreat.dry_from, retreat.offered_at)
+    invariant takes_first(network, start, steps, retreat.offered_at, supply.fed_until)
+    invariant every space, time in retreat.offered_at {
+      time == end_of_time or supply.fed_until[space] != end_of_time or retreat.is_waiting(space)
+    }
 
     Candidate { pressure, space, .. } =
       retreat.next_candidate(proof_only(network), proof_only(start), steps.size) else break
@@ -64,6 +85,8 @@ internal fn withdraw(network: Network, links: Links, start: [Fate]) -> Emptying 
     fate_of(start[space], retreat.open_from[space], supply.fed_until[space])
   })
 
+  prove every time in 0..=steps.size { are_fates_of(retreat, supply, fates, time) }
+  proof times_keep_rules(network, start, retreat, supply, steps, fates)
   Emptying { steps, fates }
 }
 

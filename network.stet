@@ -197,6 +197,11 @@ internal spec fn Network.is_route(self, route: Route, space: Int) -> Bool {
   route.stops.size > 0 and @outlets.has(route.stops[0]) and @connects(route, route.stops[0], space)
 }
 
+// Whether `route` leads from an inlet to `space`.
+internal spec fn Network.is_route_from_inlet(self, route: Route, space: Int) -> Bool {
+  route.stops.size > 0 and @inlets.has(route.stops[0]) and @connects(route, route.stops[0], space)
+}
+
 // Whether `route` is a chain of spaces, joined by passages, that leads from one space to another.
 internal spec fn Network.connects(self, route: Route, from: Int, to: Int) -> Bool {
   route.stops.size > 0

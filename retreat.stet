@@ -4,10 +4,12 @@
 
 part proofs/retreat
 
+import ./emptying { WithdrawalFate }
 import ./front { end_of_time }
 import ./network { Exits, Links, Network, Route, exits_of }
 import ./rules
 import ./trapping { Fate }
+import ./withdrawal_rules
 
 // A space that's waiting for its turn to empty. `filled_at` is its time in the filling.
 internal data Candidate { pressure: Int, filled_at: Size, space: Size }

@@ -11,8 +11,10 @@
 
 part proofs/supply
 
+import ./emptying { WithdrawalFate }
 import ./front { end_of_time }
 import ./network { Exits, Links, Network, Route, exits_of }
+import ./withdrawal_rules
 
 const no_source = -1
 

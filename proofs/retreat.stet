@@ -96,3 +96,86 @@ proof fn route_vents(network: Network, dry_from: [Int], route: Route, space: Int
   require every stop in route.stops { dry_from[stop] <= time }
   claim is_vented(network, dry_from, space, time)
 }
+
+internal proof fn open_is_way_out(
+  network: Network,
+  start: [Fate],
+  retreat: Retreat,
+  now: Int,
+  fates: [WithdrawalFate],
+  time: Int,
+) {
+  require retreat.is_sound(network, start, now), rules.is_settled(network, start)
+  require 0 <= time <= now < end_of_time, fates.size == start.size
+  require every space, dry in retreat.dry_from {
+    withdrawal_rules.is_in(:filled, fates, space, time) == (time < dry)
+  }
+
+  claim every space in 0..fates.size {
+    withdrawal_rules.has_way_out(network, fates, space, time) == (retreat.open_from[space] <= time)
+  }
+
+  prove every space in 0..fates.size {
+    if withdrawal_rules.has_way_out(network, fates, space, time) {
+      retreat.open_from[space] <= time
+    }
+  } by {
+    prove every route: Route {
+      if network.is_route(route, space)
+          and (every stop in route.stops {
+            not withdrawal_rules.is_in(:filled, fates, stop, time)
+          }) {
+        retreat.open_from[space] <= time
+      }
+    } by {
+      dry_route_is_open(network, start, retreat, now, time, route, space, route.stops.size - 1)
+    }
+  }
+}
+
+// Openness spreads from the outlet along a route that has no water in it.
+proof fn dry_route_is_open(
+  network: Network,
+  start: [Fate],
+  retreat: Retreat,
+  now: Int,
+  time: Int,
+  route: Route,
+  space: Int,
+  index: Int,
+) {
+  require retreat.is_sound(network, start, now),
+    rules.is_settled(network, start),
+    0 <= time <= now < end_of_time
+  require network.is_route(route, space), 0 <= index < route.stops.size
+  require every stop in route.stops { retreat.dry_from[stop] <= time }
+  claim retreat.open_from[route.stops[index]] <= time
+
+  if index > 0 {
+    dry_route_is_open(network, start, retreat, now, time, route, space, index - 1)
+  }
+}
+
+// Water has been offered just when it isn't an inlet and the air can get at it.
+internal proof fn offered_is_exposed(
+  network: Network,
+  start: [Fate],
+  retreat: Retreat,
+  now: Int,
+  fates: [WithdrawalFate],
+  time: Int,
+) {
+  require retreat.is_sound(network, start, now), rules.is_settled(network, start)
+  require 0 <= time <= now < end_of_time, fates.size == start.size
+  require every space, open in retreat.open_from {
+    withdrawal_rules.is_in(:open, fates, space, time) == (open <= time)
+  }
+
+  claim every space, dry in retreat.dry_from {
+    if time < dry {
+      (retreat.offered_at[space] <= time)
+        == (not network.inlets.has(space)
+          and withdrawal_rules.can_let_air_in(network, fates, space, time))
+    }
+  }
+}
