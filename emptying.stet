@@ -55,6 +55,8 @@ internal fn withdraw(network: Network, links: Links, start: [Fate]) -> Emptying 
   claim withdrawal_rules.strands_just_cut_off_water(network, result.steps, result.fates)
   claim withdrawal_rules.spares_cut_off_water(network, result.steps, result.fates)
   claim withdrawal_rules.opens_just_vented_air(network, result.steps, result.fates)
+  claim withdrawal_rules.strands_neighbors_together(network, result.fates)
+  claim withdrawal_rules.frees_neighbors_together(network, start, result.fates)
 
   var retreat = Retreat.new(network, links, start)
   var supply = Supply.new(network, links, retreat.dry_from, rehearse(network, links, start))

@@ -122,7 +122,7 @@ pub fn pressure_test(network: Network, limit: Int? = none) -> PressureTest fails
   volumes = tally.withdrawal_volumes(network, fates, steps.size)
   withdrawal = Withdrawal {
     stranded: tally.find_stranded(network, links, fates),
-    freed_at: tally.freeing_times(filling.pockets, fates),
+    freed_at: tally.freeing_times(proof_only(network), filling.fates, filling.pockets, fates),
     curve: falling_curve(steps, volumes),
     bursts: falling_bursts(steps, volumes),
     steps,

@@ -166,7 +166,7 @@ spec fn Pocket.is_connected(self, network: Network, fates: [Fate]) -> Bool {
 }
 
 // Some route leads from one space to the other, through spaces that all have the same fate.
-spec fn is_reachable(network: Network, fates: [Fate], from: Int, to: Int) -> Bool {
+internal spec fn is_reachable(network: Network, fates: [Fate], from: Int, to: Int) -> Bool {
   opaque
   any route: Route {
     network.connects(route, from, to)

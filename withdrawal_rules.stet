@@ -4,6 +4,8 @@
 
 import ./emptying { WithdrawalFate, WithdrawalStep }
 import ./network { Network, Route, Space }
+import ./pockets { Pocket }
+import ./tally { WithdrawalVolumes }
 import ./trapping { Fate, State }
 
 // At time 0, each space is as the filling left it.
@@ -140,6 +142,31 @@ internal spec fn opens_just_vented_air(
   }
 }
 
+// When a space is stranded, each of its neighbors is stranded along with it, or else holds no
+// water.
+internal spec fn strands_neighbors_together(network: Network, fates: [WithdrawalFate]) -> Bool {
+  every passage: Int, from: Int, to: Int {
+    if network.joins(passage, from, to) and fates.get(from) is some(:stranded(time)) {
+      fates.get(to) == fates.get(from) or not is_in(:filled, fates, to, time)
+    }
+  }
+}
+
+// Two neighbors that start out trapped are freed by the same step, or else neither ever is.
+internal spec fn frees_neighbors_together(
+  network: Network,
+  start: [Fate],
+  fates: [WithdrawalFate],
+) -> Bool {
+  every passage: Int, from: Int, to: Int {
+    if network.joins(passage, from, to)
+        and start.get(from) is some(:trapped(_))
+        and start.get(to) is some(:trapped(_)) {
+      fates.get(to) == fates.get(from)
+    }
+  }
+}
+
 // Some route from the space to an inlet is all water.
 internal spec fn has_way_back(
   network: Network,
@@ -180,4 +207,78 @@ internal spec fn is_in(state: State, fates: [WithdrawalFate], space: Int, time: 
 
 internal spec fn is_stranded(fates: [WithdrawalFate], space: Int, time: Int) -> Bool {
   fates.get(space) is some(:stranded(since)) and since <= time
+}
+
+// At every time, each volume is the sum of the spaces in that state, and the three make the total.
+internal spec fn accounts_for_volume(
+  network: Network,
+  fates: [WithdrawalFate],
+  volumes: [WithdrawalVolumes],
+) -> Bool {
+  every time, now in volumes {
+    now.filled == volume_in(:filled, network.spaces, fates, time)
+      and now.trapped == volume_in(:trapped, network.spaces, fates, time)
+      and now.open == volume_in(:open, network.spaces, fates, time)
+      and now.stranded == volume_stranded(network.spaces, fates, time)
+      and now.filled + now.trapped + now.open == network.total_volume()
+  }
+}
+
+internal spec fn volume_in(
+  state: State,
+  spaces: [Space],
+  fates: [WithdrawalFate],
+  time: Int,
+) -> Int {
+  range_list(0, spaces.size)
+    .sum(space => if is_in(state, fates, space, time) { spaces[space].volume } else { 0 })
+}
+
+internal spec fn volume_stranded(spaces: [Space], fates: [WithdrawalFate], time: Int) -> Int {
+  range_list(0, spaces.size)
+    .sum(space => if is_stranded(fates, space, time) { spaces[space].volume } else { 0 })
+}
+
+// The bodies are to the stranded water what pockets are to the trapped air.
+internal spec fn are_stranded_bodies(
+  network: Network,
+  fates: [WithdrawalFate],
+  bodies: [Pocket],
+) -> Bool {
+  pockets.hold_the_trapped_air(network.spaces, stranded_as_trapped(fates), bodies)
+    and pockets.are_connected(network, stranded_as_trapped(fates), bodies)
+    and pockets.are_in_order(bodies)
+    and every body in bodies { is_whole(network, fates, body) }
+}
+
+internal spec fn stranded_as_trapped(fates: [WithdrawalFate]) -> [Fate] {
+  fates.map(fate => if fate is :stranded(time) { Fate.trapped(time) } else { Fate.filled(0) })
+}
+
+// From the moment that a body is stranded, no passage out of it leads to water.
+spec fn is_whole(network: Network, fates: [WithdrawalFate], body: Pocket) -> Bool {
+  every member in body.spaces {
+    every passage: Int, next: Int {
+      if network.joins(passage, member, next) {
+        body.spaces.has(next) or not is_in(:filled, fates, next, body.time)
+      }
+    }
+  }
+}
+
+// Each pocket's time is when all of its spaces are freed. With none, they all stay trapped.
+internal spec fn are_freeing_times(
+  sealed: [Pocket],
+  fates: [WithdrawalFate],
+  freed_at: [Size?],
+) -> Bool {
+  freed_at.size == sealed.size and every index, pocket in sealed {
+    every member in pocket.spaces {
+      if freed_at[index] is some(time) {
+        fates.get(member) == WithdrawalFate.freed(time)
+      } else {
+        fates.get(member) == WithdrawalFate.stays_trapped
+      }
+    }
+  }
 }

@@ -1,0 +1,66 @@
+// Why the recast fates measure the same things.
+
+part of tally
+
+// At `time`, the recast fates have the states that the withdrawal's do.
+proof fn recasting_keeps_volumes(
+  spaces: [Space],
+  fates: [WithdrawalFate],
+  time: Int,
+  backward: [Fate],
+  backward_time: Int,
+) {
+  require every state: State, space: Int {
+    rules.is_in(state, backward, space, backward_time)
+      == withdrawal_rules.is_in(state, fates, space, time)
+  }
+
+  claim every state: State {
+    rules.volume_in(state, spaces, backward, backward_time)
+      == withdrawal_rules.volume_in(state, spaces, fates, time)
+  }
+
+  claim rules.volume_in(:trapped, spaces, withdrawal_rules.stranded_as_trapped(fates), time)
+    == withdrawal_rules.volume_stranded(spaces, fates, time)
+}
+
+// Trapped air shares its fate with all the air that it can reach.
+proof fn pocket_shares_fate(
+  network: Network,
+  start: [Fate],
+  fates: [WithdrawalFate],
+  first: Int,
+  member: Int,
+) {
+  require withdrawal_rules.frees_neighbors_together(network, start, fates)
+  require start.get(first) is some(:trapped(_)), pockets.is_reachable(network, start, first, member)
+  claim fates.get(member) == fates.get(first)
+
+  prove every route: Route {
+    if network.connects(route, first, member)
+        and (every stop in route.stops { start.get(stop) == start.get(first) }) {
+      fates.get(member) == fates.get(first)
+    }
+  } by {
+    route_shares_fate(network, start, fates, route, first, member, route.stops.size - 1)
+  }
+}
+
+proof fn route_shares_fate(
+  network: Network,
+  start: [Fate],
+  fates: [WithdrawalFate],
+  route: Route,
+  first: Int,
+  member: Int,
+  index: Int,
+) {
+  require withdrawal_rules.frees_neighbors_together(network, start, fates)
+  require network.connects(route, first, member), 0 <= index < route.stops.size
+  require every stop in route.stops { start.get(stop) is some(:trapped(_)) }
+  claim fates.get(route.stops[index]) == fates.get(first)
+
+  if index > 0 {
+    route_shares_fate(network, start, fates, route, first, member, index - 1)
+  }
+}
