@@ -18,6 +18,7 @@ import ./rules
 import ./tally
 import ./trapping
 import ./volumes as accounts { volumes_over_time }
+import ./withdrawal_rules
 
 pub type Space = networks.Space
 pub type Passage = networks.Passage
@@ -77,6 +78,11 @@ pub data Withdrawal {
 
 // The pressure is raised to a limit, and lowered again.
 pub type PressureTest { pub readonly filling: Invasion, pub readonly withdrawal: Withdrawal }
+  // The readings search the curves.
+  claim @filling.volumes.size == @filling.steps.size + 1
+    and pressure.is_curve_of(@filling.steps, @filling.volumes, @filling.curve)
+  claim @withdrawal.volumes.size == @withdrawal.steps.size + 1
+    and pressure.is_falling_curve_of(@withdrawal.steps, @withdrawal.volumes, @withdrawal.curve)
 
 // Lets the water in, and follows it until no passage is eligible.
 pub fn invade(network: Network) -> Invasion fails InvalidNetwork {
@@ -101,6 +107,8 @@ pub fn invade(network: Network) -> Invasion fails InvalidNetwork {
 // Lets the water in as `invade` does, but stops before the first step that needs more than `limit`.
 // Then withdraws it until no space can empty.
 pub fn pressure_test(network: Network, limit: Int? = none) -> PressureTest fails InvalidNetwork {
+  claim never panics
+  claim terminates
   claim succeeds == (network.is_valid() and network.can_withdraw(network.spaces.size))
   claim if fails reason {
     network.has_flaw(reason) and (reason is :withdrawal_overflow(_)) == network.is_valid()
@@ -110,6 +118,7 @@ pub fn pressure_test(network: Network, limit: Int? = none) -> PressureTest fails
   claim if succeeds {
     result.filling.is_filling_of(network)
       and rules.stops_at_limit(network, result.filling.steps, result.filling.fates, limit)
+      and result.withdrawal.follows(network, result.filling)
   }
 
   network.check()
@@ -136,12 +145,26 @@ pub fn pressure_test(network: Network, limit: Int? = none) -> PressureTest fails
 // The filled volume before the first filling step that needs more than `pressure`, or else at the
 // end of the filling.
 pub fn PressureTest.filled_going_up(self, pressure: Int) -> Int {
+  claim never panics
+  claim terminates
+  claim result
+    == @filling.volumes[
+      @filling.steps.find_where(step => step.pressure > pressure) else @filling.steps.size
+    ].filled
+
   @filling.volumes[@filling.curve.partition_point(point => point.peak <= pressure)].filled
 }
 
 // The filled volume before the first withdrawal step whose pressure is less than `pressure`, or
 // else at the end of the withdrawal.
 pub fn PressureTest.filled_going_down(self, pressure: Int) -> Int {
+  claim never panics
+  claim terminates
+  claim result
+    == @withdrawal.volumes[
+      @withdrawal.steps.find_where(step => step.pressure < pressure) else @withdrawal.steps.size
+    ].filled
+
   @withdrawal.volumes[@withdrawal.curve.partition_point(point => point.lowest >= pressure)].filled
 }
 
@@ -197,6 +220,23 @@ spec fn Invasion.is_filling_of(self, network: Network) -> Bool {
     and is_first_breakthrough(network.outlets, @fates, @breakthrough)
     and pressure.is_curve_of(@steps, @volumes, @curve)
     and pressure.are_bursts_of(@steps, @volumes, @bursts)
+}
+
+// All that's true of the withdrawal after a filling.
+spec fn Withdrawal.follows(self, network: Network, filling: Invasion) -> Bool {
+  withdrawal_rules.starts_from(filling.fates, @fates)
+    and withdrawal_rules.empties_by_steps(network, @steps, @fates)
+    and withdrawal_rules.always_takes_highest(network, filling.fates, @steps, @fates)
+    and withdrawal_rules.has_nothing_to_empty(network, @fates, @steps.size)
+    and withdrawal_rules.strands_just_cut_off_water(network, @steps, @fates)
+    and withdrawal_rules.spares_cut_off_water(network, @steps, @fates)
+    and withdrawal_rules.opens_just_vented_air(network, @steps, @fates)
+    and @volumes.size == @steps.size + 1
+    and withdrawal_rules.accounts_for_volume(network, @fates, @volumes)
+    and withdrawal_rules.are_stranded_bodies(network, @fates, @stranded)
+    and withdrawal_rules.are_freeing_times(filling.pockets, @fates, @freed_at)
+    and pressure.is_falling_curve_of(@steps, @volumes, @curve)
+    and pressure.are_falling_bursts_of(@steps, @volumes, @bursts)
 }
 
 // The outlet is the first in the list that's filled at that time, and no outlet is filled sooner.

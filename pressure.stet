@@ -56,6 +56,9 @@ internal fn falling_curve(
   steps: [WithdrawalStep],
   volumes: [WithdrawalVolumes],
 ) -> List<WithdrawalPoint> {
+  proved require volumes.size == steps.size + 1
+  claim is_falling_curve_of(steps, volumes, result)
+
   var curve = List<WithdrawalPoint>(), lowest = Int.max_value()
   for index, step in steps {
     lowest = min(lowest, step.pressure)
@@ -70,8 +73,15 @@ internal fn falling_curve(
 }
 
 internal fn falling_bursts(steps: [WithdrawalStep], volumes: [WithdrawalVolumes]) -> List<Burst> {
+  proved require volumes.size == steps.size + 1 and every now in volumes { now.filled >= 0 }
+  claim are_falling_bursts_of(steps, volumes, result)
+
   var bursts = List<Burst>(), start = 0
   while start < steps.size {
+    invariant start <= steps.size and divide_steps(bursts, start)
+    invariant start == steps.size
+      or every earlier in 0..start { steps[earlier].pressure > steps[start].pressure }
+
     pressure = steps[start].pressure
     var end = start + 1
     while end < steps.size and steps[end].pressure >= pressure { end += 1 }
@@ -115,4 +125,49 @@ spec fn is_burst_of(steps: [Step], volumes: [Volumes], burst: Burst) -> Bool {
     and burst.volume == volumes[burst.end].filled - volumes[burst.start].filled
     and (every earlier in 0..burst.start { steps[earlier].pressure < burst.pressure })
     and every inside in burst.start..burst.end { steps[inside].pressure <= burst.pressure }
+}
+
+internal spec fn is_falling_curve_of(
+  steps: [WithdrawalStep],
+  volumes: [WithdrawalVolumes],
+  curve: [WithdrawalPoint],
+) -> Bool {
+  curve.size == steps.size
+    and every index, point in curve { is_falling_point_of(steps, volumes, index, point) }
+}
+
+spec fn is_falling_point_of(
+  steps: [WithdrawalStep],
+  volumes: [WithdrawalVolumes],
+  index: Int,
+  point: WithdrawalPoint,
+) -> Bool {
+  0 <= index < steps.size
+    and volumes.size == steps.size + 1
+    and point.filled == volumes[index + 1].filled
+    and point.pressure == steps[index].pressure
+    and (every earlier in 0..=index { steps[earlier].pressure >= point.lowest })
+    and any earlier in 0..=index { steps[earlier].pressure == point.lowest }
+}
+
+internal spec fn are_falling_bursts_of(
+  steps: [WithdrawalStep],
+  volumes: [WithdrawalVolumes],
+  bursts: [Burst],
+) -> Bool {
+  divide_steps(bursts, steps.size)
+    and every burst in bursts { is_falling_burst_of(steps, volumes, burst) }
+}
+
+spec fn is_falling_burst_of(
+  steps: [WithdrawalStep],
+  volumes: [WithdrawalVolumes],
+  burst: Burst,
+) -> Bool {
+  burst.start < burst.end <= steps.size
+    and volumes.size == steps.size + 1
+    and burst.pressure == steps[burst.start].pressure
+    and burst.volume == volumes[burst.start].filled - volumes[burst.end].filled
+    and (every earlier in 0..burst.start { steps[earlier].pressure > burst.pressure })
+    and every inside in burst.start..burst.end { steps[inside].pressure >= burst.pressure }
 }
