@@ -2,7 +2,8 @@
 A Stet package that grows fingers of fluid through any network by invasion percolation. Water starts
 in the inlets and always takes the easiest passage next, as long as the air behind that passage can
 still get to an outlet. You get back the filling order, the trapped pockets, the bursts, the moment of
-breakthrough and a curve of pressure against filled volume.
+breakthrough and a curve of pressure against filled volume. A [pressure test](#a-pressure-test) stops
+at a limit and withdraws the water again, to give both curves and the water that never comes back.
 
 Add it to a project with `stet add PATH/TO/THIS/FOLDER seep/invasion`, and then:
 
@@ -45,7 +46,7 @@ For something larger, demo/main.stet draws a slab of stone with and without grav
 
 ## What you give it
 - **Spaces and passages** are known by their positions in your lists. A passage works both ways. A
-  space's `volume` is 1 and its `height` is 0 unless you give them.
+  space's `volume` is 1, and its `height` and `release_pressure` are 0, unless you give them.
 - **Every number is an Int,** so that sums and ties are exact. Choose units that are fine enough,
   such as cubic micrometers and millipascals. Resistances, heights and gravity may be negative.
 - **Inlets** are full from the start. **Outlets** let air out until they fill. So with
@@ -76,8 +77,98 @@ passage is eligible, but you can read off any earlier time, as the demo does.
 The work grows as n log n with the size of the network. A million spaces take just over 1 s as a
 square lattice, and about 2.5 s as a cubic one.
 
+## A pressure test
+`pressure_test(network, limit)` raises the pressure to the limit, which is optional, and lowers it
+again. Only a test reads a space's `release_pressure`.
+
+```stet
+import seep/invasion { Network, Passage, Space, pressure_test }
+
+// inlet 0 -- 1 -- 2 -- 3
+//            |         |
+//            +--- 4 ---+
+//              outlet
+fn main() {
+  network = Network {
+    spaces: [
+      Space { volume: 1 },
+      Space { volume: 2, release_pressure: 8 },
+      Space { volume: 4, release_pressure: 5 },
+      Space { volume: 8, release_pressure: 9 },
+      Space { volume: 16 },
+    ],
+    passages: [
+      Passage { a: 0, b: 1, resistance: 10 },
+      Passage { a: 1, b: 2, resistance: 20 },
+      Passage { a: 2, b: 3, resistance: 30 },
+      Passage { a: 1, b: 4, resistance: 99 },
+      Passage { a: 3, b: 4, resistance: 99 },
+    ],
+    inlets: [0],
+    outlets: [4],
+  }
+
+  run = pressure_test(network, limit: 30)
+  for pressure in [0, 9, 10, 20, 30] {
+    (up, down) = (run.filled_going_up(pressure), run.filled_going_down(pressure))
+    Console.print("at {pressure}: {up} going up, {down} going down")
+  }
+
+  for body in run.withdrawal.stranded {
+    Console.print("{body.spaces} stranded at time {body.time}, with volume {body.volume}")
+  }
+}
+```
+```text
+at 0: 1 going up, 5 going down
+at 9: 1 going up, 7 going down
+at 10: 3 going up, 15 going down
+at 20: 7 going up, 15 going down
+at 30: 15 going up, 15 going down
+[2] stranded at time 2, with volume 4
+```
+Space 3 empties first. Then space 1 goes before space 2, which leaves that water with no way back.
+
+**The filling** stops before the first step that needs more than the limit. `run.filling` has all that
+`invade` returns, as it stands then. Spaces that only later steps would fill or trap are open.
+
+**The withdrawal** has its own time, which starts again from 0. Each step empties one space, until
+none can empty. A space can empty if:
+- it holds water and isn't an inlet,
+- a route through water leads from it to an inlet, by any passages, and
+- it's an outlet, or a passage joins it to open air.
+
+Its pressure is `release_pressure + gravity * height`. The highest goes first, and of equal ones, the
+one that was filled last. Water that loses its last route to an inlet is *stranded* from that step.
+Trapped air empties nothing, but once a neighbor of a pocket empties, the whole pocket is open.
+
+| Field of `run.withdrawal` | What it holds |
+|-|-|
+| `steps` | The emptying order. Each step has its `space` and its `pressure`. |
+| `fates` | For each space, `:emptied(time)`, `:stranded(time)`, `:freed(time)`, `:stays_filled`, `:stays_trapped` or `:stays_open`. `fates[space].state_at(time)` is its state at any time. Stranded water is `:filled` there, and `is_stranded_at(time)` tells it apart. |
+| `stranded` | Each connected body of stranded water, as a `Pocket` with its `spaces`, `volume` and `time`. They're ordered as pockets are. |
+| `freed_at` | For each of `run.filling.pockets`, the time that it's freed, or none. |
+| `volumes` | For each time, the `filled`, `trapped` and `open` volume, and how much of the filled is `stranded`. |
+| `curve` | For each step, the volume `filled` after it, its `pressure` and the `lowest` pressure so far. |
+| `bursts` | Each rush of `steps[start..end]` that begins with a new lowest `pressure`, and the `volume` that it empties. |
+
+**Readings** give the filled volume at any pressure. `run.filled_going_up(pressure)` is the volume
+before the first filling step that needs more, and `run.filled_going_down(pressure)` is the volume
+before the first withdrawal step whose pressure is less. With no such step, it's the volume at the end
+of that half. Each is a binary search.
+
+A test refuses what `invade` refuses, for the same reason. After that, it fails with
+`:withdrawal_overflow(space)` for the first space whose withdrawal pressure doesn't fit in an Int.
+
+**Its time** on random lattices grows a little faster than n log n: four times the spaces take five
+to six times as long. It takes two to three times as long as `invade`, which came to 1.2 s for a
+million spaces as a square lattice and 3.6 s as a cubic one. A low limit saves only the withdrawal's
+share. The test rehearses the withdrawal to guess its order, and searches again wherever stranded
+water spoils the guess by leaving a pocket sealed. So a network that's built to spoil it at every
+step could take up to n² log n.
+
 ## What's proved
-For every network:
+For every network, of `invade`:
 - Each step takes the easiest passage from water to open air, with ties as above, and the water only
   stops when there's none left. Nothing else fills a space, and no space fills twice.
 - At every time, a space is open exactly when a route with no water in it leads to an outlet. One
@@ -97,23 +188,46 @@ For every network:
   refused for that, whatever else is wrong with it.
 - `invade` always ends, and never panics.
 
-The proofs stop at what `invade` returns and what `state_at` reads from it. They take the claims of
+For every network and limit, of `pressure_test`:
+- The filling keeps all of those rules about steps, air, volumes, breakthrough, the curve, bursts and
+  pockets, except that it stops at the limit. No step needs more, and every passage from water to open
+  air that's left does.
+- The withdrawal starts with each space as the filling left it. Each step empties the first space that
+  can empty, in the order above, and it only stops when none can. Nothing else empties a space.
+- At every time, water is called stranded exactly when no route through water leads to an inlet. Water
+  that has lost every such route never empties.
+- At every time, a space is open exactly when a route with no water in it leads to an outlet.
+- At every time, the filled, trapped, open and stranded volumes are the sums of the spaces in those
+  states, and the first three add up to the total.
+- Each stranded space is in just one body, whose time and volume are right. The bodies hold nothing
+  else, each is whole and connected, and they're in order.
+- All of a pocket's spaces are freed at its time in `freed_at`, or else they all stay trapped.
+- The falling curve, its bursts and both readings are as described above.
+- It refuses just the networks that are described above, with a reason that's true. It names a
+  withdrawal pressure only if `invade` would accept the network, and then names the first.
+- It always ends and never panics, and so do the readings.
+
+The proofs stop at what those two functions return, and what the readings, `state_at` and
+`is_stranded_at` read from that. They take the claims of
 Stet's standard and graph libraries as given, and they assume that memory doesn't run out. The only
 rule that's checked at run time is that your network is valid.
 
-Your own proofs can build on these. You can call `invade` under `must not panic` and `must terminate`,
-and look up the positions and times that it returns without testing them first.
+Your own proofs can build on these. You can call `invade` and `pressure_test` under `must not panic`
+and `must terminate`, and look up the positions and times that it returns without testing them
+first.
 
 ## What's only tested
 - The wording of each refusal's message.
-- Which flaw is named when a network has several, and isn't too large.
-- That the proofs carry over to a program that imports the package. test/import.sh proves two such
-  programs, and checks what the example above prints.
+- Which flaw is named when a network has several, and isn't too large, and that a test names the same
+  one as `invade`.
+- That the proofs carry over to a program that imports the package. test/import.sh proves four such
+  programs, and checks what the examples above print.
 - That networks of a million spaces finish, and that large lattices break through at the known
-  percolation thresholds. The times above were measured, and nothing checks them or the n log n.
+  percolation thresholds. The times above were measured, and nothing checks how they grow. A script
+  checks only that pressure tests of a million spaces take under a minute each.
 - The demo, by when and where its water breaks through.
 
-The tests also compare every field, and refusals, with a slow, literal model of the spec. They do
-that on small networks, on worn lattices, and with volumes, resistances, heights and gravity at the
-ends of an Int. No test builds a network of more than 2^30 spaces or passages, so that refusal rests
-on its proof alone.
+The tests also compare every field, the readings and refusals with a slow, literal model of the
+spec. They do that on small networks, on worn lattices, and with volumes, resistances, release
+pressures, heights and gravity at the ends of an Int. No test builds a network of more than 2^30
+spaces or passages, so that refusal rests on its proof alone.

@@ -36,7 +36,8 @@ internal spec fn always_takes_easiest(network: Network, steps: [Step], fates: [F
 internal spec fn is_easiest(network: Network, fates: [Fate], time: Int, step: Step) -> Bool {
   every passage: Int, from: Int, to: Int {
     if is_eligible(network, fates, time, passage, from, to) {
-      (step.pressure, step.passage) <= (network.exact_pressure(passage, to), passage)
+      pressure = network.exact_pressure(passage, to)
+      step.pressure < pressure or (step.pressure == pressure and step.passage <= passage)
     }
   }
 }

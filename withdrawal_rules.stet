@@ -67,10 +67,11 @@ internal spec fn always_takes_highest(
 }
 
 internal spec fn is_first_of_two(network: Network, start: [Fate], space: Int, other: Int) -> Bool {
+  pressure = network.exact_withdrawal_pressure(space)
+  other_pressure = network.exact_withdrawal_pressure(other)
   start.get(space) is some(:filled(time))
     and start.get(other) is some(:filled(other_time))
-    and (network.exact_withdrawal_pressure(other), other_time)
-      <= (network.exact_withdrawal_pressure(space), time)
+    and (pressure > other_pressure or (pressure == other_pressure and time >= other_time))
 }
 
 internal spec fn has_nothing_to_empty(

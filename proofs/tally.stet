@@ -10,9 +10,11 @@ proof fn recasting_keeps_volumes(
   backward: [Fate],
   backward_time: Int,
 ) {
-  require every state: State, space: Int {
-    rules.is_in(state, backward, space, backward_time)
-      == withdrawal_rules.is_in(state, fates, space, time)
+  require every space in 0..spaces.size {
+    every state: State {
+      rules.is_in(state, backward, space, backward_time)
+        == withdrawal_rules.is_in(state, fates, space, time)
+    }
   }
 
   claim every state: State {

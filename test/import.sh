@@ -10,14 +10,22 @@ cd "$project"
 stet new . tool empty > /dev/null
 stet add "$package" seep/invasion
 
-# Prints README.md's block of code in the given language.
-readme_block() { sed -n "/^\`\`\`$1\$/,/^\`\`\`\$/p" "$package/README.md" | sed '1d;$d'; }
+# Prints one of README.md's blocks of code, given its language and its number among those.
+readme_block() {
+  awk -v fence="\`\`\`$1" -v wanted="$2" '
+    $0 == "```" { inside = 0 }
+    inside { print }
+    $0 == fence { inside = ++count == wanted }
+  ' "$package/README.md"
+}
 
-echo "README.md's example prints what it says, and is proved never to panic"
-{ echo 'must not panic'; readme_block stet; } > src/main.stet
-stet run src/main.stet > printed
-readme_block text | diff - printed
-stet prove --thorough
+for example in 1 2; do
+  echo "README.md's example $example prints what it says, and is proved never to panic"
+  { echo 'must not panic'; readme_block stet $example; } > src/main.stet
+  stet run src/main.stet > printed
+  readme_block text $example | diff - printed
+  stet prove --thorough
+done
 
 echo "A user's own claims follow from the package's"
 cat > src/main.stet << 'END'
@@ -78,6 +86,62 @@ fn main() {
   network = Network { spaces: [Space {}, Space {}], passages, inlets: [0], outlets: [1] }
   look_up_everything(network)
   _ = follow(network)
+}
+END
+stet prove --thorough
+
+echo "So do a user's claims about a pressure test"
+cat > src/main.stet << 'END'
+must not panic
+must terminate
+
+import seep/invasion { Network, Passage, PressureTest, Space, pressure_test }
+
+// The limit is kept, the volumes add up, and stranded water never empties.
+fn follow(network: Network, limit: Int) -> PressureTest {
+  claim if succeeds { every step in result.filling.steps { step.pressure <= limit } }
+  claim if succeeds {
+    every now in result.withdrawal.volumes {
+      now.filled + now.trapped + now.open == network.spaces.sum(space => space.volume)
+    }
+  }
+  claim if succeeds {
+    every body in result.withdrawal.stranded {
+      every step in result.withdrawal.steps { not body.spaces.has(step.space) }
+    }
+  }
+
+  pressure_test(network, limit)
+}
+
+// Every position and time that comes back can be looked up, with no test.
+fn look_up_everything(network: Network, pressure: Int) {
+  run = pressure_test(network)
+  down = run.withdrawal
+  Console.print("{run.filled_going_up(pressure)} {run.filled_going_down(pressure)}")
+  for time, step in down.steps {
+    Console.print("{network.spaces[step.space]} {down.curve[time]} {down.volumes[time + 1]}")
+    fate = down.fates[step.space]
+    Console.print("{fate.state_at(time)} {fate.is_stranded_at(time)}")
+  }
+
+  for body in down.stranded {
+    for space in body.spaces { Console.print("{network.spaces[space]} {down.volumes[body.time]}") }
+  }
+
+  for index, pocket in run.filling.pockets {
+    if down.freed_at[index] is some(time) { Console.print("{pocket.volume} {down.volumes[time]}") }
+  }
+
+  for burst in down.bursts { Console.print("{down.steps[burst.start..burst.end]}") }
+}
+
+fn main() {
+  number = Env.args().size
+  passages = [Passage { a: 0, b: 1, resistance: number }]
+  network = Network { spaces: [Space {}, Space {}], passages, inlets: [0], outlets: [1] }
+  look_up_everything(network, number)
+  _ = follow(network, number)
 }
 END
 stet prove --thorough
