@@ -78,6 +78,7 @@ internal fn falling_bursts(steps: [WithdrawalStep], volumes: [WithdrawalVolumes]
 
   var bursts = List<Burst>(), start = 0
   while start < steps.size {
+    // The bursts so far take in just the steps before `start`, which is a new low.
     invariant start <= steps.size and divide_steps(bursts, start)
     invariant start == steps.size
       or every earlier in 0..start { steps[earlier].pressure > steps[start].pressure }

@@ -42,8 +42,6 @@ internal fn Retreat.new(network: Network, links: Links, start: [Fate]) -> Retrea
   spec fresh = retreat
   proof open_air_is_vented(network, start, retreat.dry_from)
   for index, outlet in network.outlets {
-    invariant retreat.has_sound_queue(network, start, 0) and retreat.only_adds_offers(fresh, 0)
-    invariant retreat.dry_from == fresh.dry_from and retreat.open_from == fresh.open_from
     invariant every done in network.outlets[..index] { retreat.has_offered(start, done, 0) }
 
     retreat.offer(network, start, outlet, 0)
@@ -51,8 +49,6 @@ internal fn Retreat.new(network: Network, links: Links, start: [Fate]) -> Retrea
 
   for space, fate in start {
     invariant retreat.has_sound_queue(network, start, 0) and retreat.only_adds_offers(fresh, 0)
-    invariant retreat.dry_from == fresh.dry_from and retreat.open_from == fresh.open_from
-    invariant every outlet in network.outlets { retreat.has_offered(start, outlet, 0) }
     invariant every passage: Int, from: Int, to: Int {
       if network.joins(passage, to, from) and to < space and start[from] is :open {
         retreat.has_offered(start, to, 0)
@@ -91,9 +87,7 @@ internal fn Retreat.next_candidate(
     old @candidates.size == 0
   }
 
-  first = try @candidates.pop(goes_first)
-  prove not @candidates.items().has(first)
-  first
+  @candidates.pop(goes_first)
 }
 
 // Lets the air into `space`, and through it into any pocket that it touches.
@@ -120,7 +114,6 @@ internal fn Retreat.empty(
   var pending: List<Size> = [space]
   while pending.pop() is some(opened) {
     decreases pending.size + @open_from.count(since => since == end_of_time)
-    invariant @dry_from == (old @dry_from).with_item_at(space, time)
     invariant @is_spreading(network, start, time, pending) and @only_adds_offers(old self, time)
     invariant every other in 0..start.size {
       pending.has(other) or @has_spread(network, start, other)
@@ -178,6 +171,8 @@ internal fn rehearse(network: Network, links: Links, start: [Fate]) -> List<Int>
   var retreat = Retreat.new(network, links, start), time: Size = 0
   loop {
     decreases start.size - time
+
+    // The retreat's rules hold whichever candidates empty, and each step dries one more space.
     invariant retreat.is_sound(network, start, time)
     invariant time + retreat.dry_from.count(since => since == end_of_time) <= start.size
 

@@ -163,7 +163,6 @@ fn Supply.regrow(
   loop {
     decreases (@fed_until.count(until => until != end_of_time), grafts.size)
     invariant @has_sound_trees(network, dry_from, now)
-    invariant only_changes(now, end_of_time, old @fed_until, @fed_until)
     invariant every graft in grafts.items() { @is_real(network, dry_from, graft) }
     invariant every passage: Int, from: Int, to: Int {
       if @could_graft(network, dry_from, passage, from, to) { has_graft(grafts.items(), to) }
@@ -171,7 +170,6 @@ fn Supply.regrow(
 
     spec before = grafts.items()
     Graft { space, source, .. } = grafts.pop(lasts_longer) else break
-    prove every other in before { other.space == space or grafts.items().has(other) }
 
     // Another neighbor may have fed it while this graft was waiting.
     if @fed_until[space] == end_of_time { continue }

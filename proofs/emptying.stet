@@ -80,7 +80,6 @@ proof fn times_tell_the_rules(
 
   supplies.fed_is_way_back(network, supply, retreat.dry_from, now, fates, time)
   retreats.open_is_way_out(network, start, retreat, now, fates, time)
-  retreats.offered_is_exposed(network, start, retreat, now, fates, time)
 }
 
 proof fn times_keep_rules(
@@ -108,7 +107,6 @@ proof fn times_keep_rules(
   claim withdrawal_rules.spares_cut_off_water(network, steps, fates)
   claim withdrawal_rules.opens_just_vented_air(network, steps, fates)
 
-  prove are_fates_of(retreat, supply, fates, 0)
   prove every time in 0..=steps.size {
     are_fates_of(retreat, supply, fates, time) and every space in 0..fates.size {
       withdrawal_rules.has_way_back(network, fates, space, time) == (time < supply.fed_until[space])

@@ -155,27 +155,3 @@ proof fn dry_route_is_open(
     dry_route_is_open(network, start, retreat, now, time, route, space, index - 1)
   }
 }
-
-// Water has been offered just when it isn't an inlet and the air can get at it.
-internal proof fn offered_is_exposed(
-  network: Network,
-  start: [Fate],
-  retreat: Retreat,
-  now: Int,
-  fates: [WithdrawalFate],
-  time: Int,
-) {
-  require retreat.is_sound(network, start, now), rules.is_settled(network, start)
-  require 0 <= time <= now < end_of_time, fates.size == start.size
-  require every space, open in retreat.open_from {
-    withdrawal_rules.is_in(:open, fates, space, time) == (open <= time)
-  }
-
-  claim every space, dry in retreat.dry_from {
-    if time < dry {
-      (retreat.offered_at[space] <= time)
-        == (not network.inlets.has(space)
-          and withdrawal_rules.can_let_air_in(network, fates, space, time))
-    }
-  }
-}
