@@ -161,11 +161,11 @@ A test refuses what `invade` refuses, for the same reason. After that, it fails 
 `:withdrawal_overflow(space)` for the first space whose withdrawal pressure doesn't fit in an Int.
 
 **Its time** on random lattices grows a little faster than n log n: four times the spaces take five
-to six times as long. It takes two to three times as long as `invade`, which came to 1.2 s for a
-million spaces as a square lattice and 3.6 s as a cubic one. A low limit saves only the withdrawal's
-share. The test rehearses the withdrawal to guess its order, and searches again wherever stranded
-water spoils the guess by leaving a pocket sealed. So a network that's built to spoil it at every
-step could take up to n² log n.
+to six times as long. A test of a million spaces took 1.2 s as a square lattice and 3.6 s as a cubic
+one, which is two to three times what `invade` took on the same machine. A low limit saves only the
+withdrawal's share. The test rehearses the withdrawal to guess its order, and searches again
+wherever stranded water spoils the guess by leaving a pocket sealed. So a network that's built to
+spoil it at every step could take up to n² log n.
 
 ## What's proved
 For every network, of `invade`:
@@ -208,12 +208,12 @@ For every network and limit, of `pressure_test`:
 - It always ends and never panics, and so do the readings.
 
 The proofs stop at what those two functions return, and what the readings, `state_at` and
-`is_stranded_at` read from that. They take the claims of
-Stet's standard and graph libraries as given, and they assume that memory doesn't run out. The only
-rule that's checked at run time is that your network is valid.
+`is_stranded_at` read from that. They take the claims of Stet's standard and graph libraries as
+given, and they assume that memory doesn't run out. The only rule that's checked at run time is that
+your network is valid.
 
 Your own proofs can build on these. You can call `invade` and `pressure_test` under `must not panic`
-and `must terminate`, and look up the positions and times that it returns without testing them
+and `must terminate`, and look up the positions and times that they return without testing them
 first.
 
 ## What's only tested
