@@ -11,6 +11,7 @@ None.
 3. A space is called trapped from the very step that cuts it off, and never while its air has a way
    out. In both halves of a pressure test, air is open exactly when it has a way out.
 4. Filled, trapped and open volumes add up exactly to the total, at every moment of either half.
+   On any scale, their shares add up exactly to the scale.
 5. Breakthrough is the first moment that an outlet holds water.
 6. The pockets, the bursts and the curve tell the same story as the filling order: no trapped space
    or step is left out or counted twice. So do a withdrawal's reports and the readings.
@@ -24,6 +25,11 @@ None.
     that cuts it off.
 11. Each withdrawal step empties the space with the highest pressure of those that can empty, and of
     equal ones, the one that was filled last. Withdrawal never stops while one can empty.
+12. No share is off by as much as one part, however large the volumes or the scale. The filled and
+    stranded shares are the nearest whole number, with a half rounded up.
+13. A reading on a scale is the filled share at the time that the plain reading is taken from.
+14. A scale below 1, a total volume of 0 or a time that the run or half doesn't have gives no answer,
+    in a way that my program can test for. It never gives a crash.
 
 ## Other rules
 - A filling step that only equals the record pressure continues its burst.
@@ -42,3 +48,7 @@ None.
 - The limit only stops the filling. A space may empty at a pressure that's above it.
 - An inlet never empties, so one that's also an outlet lets no air in. Nor does a stranded outlet.
 - A withdrawal's burst has the volume that it empties, which is never negative.
+- The trapped share is the nearest whole number, with a half rounded down, and the open share is the
+  rest of the scale. So no share moves against its volume from one time to the next.
+- An `Invasion` or a `Withdrawal` that I build or edit myself has no shares at a time whose volumes no
+  network could have: a negative one, a total that doesn't fit in an Int, or more stranded than filled.
