@@ -15,6 +15,7 @@ import ./network as networks
 import ./pockets { find_pockets }
 import ./pressure { falling_bursts, falling_curve, find_bursts, pressure_curve }
 import ./rules
+import ./shares { shares_of }
 import ./tally
 import ./trapping
 import ./volumes as accounts { volumes_over_time }
@@ -28,6 +29,7 @@ pub type Step = front.Step
 pub type State = trapping.State
 pub type Fate = trapping.Fate
 pub type Volumes = accounts.Volumes
+pub type Shares = shares.Shares
 pub type Pocket = pockets.Pocket
 pub type CurvePoint = pressure.CurvePoint
 pub type Burst = pressure.Burst
@@ -140,6 +142,12 @@ pub fn pressure_test(network: Network, limit: Int? = none) -> PressureTest fails
   }
 
   PressureTest { filling, withdrawal }
+}
+
+// The volumes at `time`, on a scale where the total volume is `scale` parts. This is none if the
+// scale is less than 1, the total volume is 0 or there's no such time.
+pub fn Invasion.shares_at(self, time: Int, scale: Int) -> Shares? {
+  shares_of(try @volumes.get(time), scale)
 }
 
 // The filled volume before the first filling step that needs more than `pressure`, or else at the

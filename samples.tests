@@ -16,3 +16,15 @@ pub fn sample(
     outlets,
   }
 }
+
+// Space 0 is the inlet. Each passage is its two ends and its resistance.
+pub fn stone(volumes: [Int], releases: [Int], passages: [(Int, Int, Int)], outlet: Int) -> Network {
+  Network {
+    spaces: List.filled_by(volumes.size, index => {
+      Space { volume: volumes[index], release_pressure: releases[index] }
+    }),
+    passages: passages.map(((a, b, resistance)) => Passage { a, b, resistance }),
+    inlets: [0],
+    outlets: [outlet],
+  }
+}

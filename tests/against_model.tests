@@ -1,7 +1,11 @@
 import invasion { Invasion, Network, Passage, Space, invade, pressure_test }
 import random
 import ./model
+import ./shares_model
 import ./withdrawal_model
+
+// Coarse scales make halves common, and fine ones need more than an Int for their products.
+const scales = [least, 0, 1, 2, 7, 100, 1_000_000, greatest - 1, greatest]
 
 fn expect_same_as_model(network: Network) {
   expect_same_filling(network, invade(network), model.replay(network))
@@ -21,6 +25,11 @@ fn expect_same_filling(network: Network, run: Invasion, expected: model.Replay) 
 
   total = network.spaces.sum(space => space.volume)
   expect run.volumes.all(volumes => volumes.filled + volumes.trapped + volumes.open == total)
+  for scale in scales {
+    for time in -1..=run.volumes.size {
+      shares_model.expect_shares(run.shares_at(time, scale), run.volumes.get(time), total, scale)
+    }
+  }
 }
 
 // So few values make ties, loops, doubled passages and inlets that are outlets common.

@@ -3,18 +3,7 @@
 import invasion {
   Burst, Network, Passage, Pocket, PressureTest, Space, Volumes, invade, pressure_test,
 }
-
-// Space 0 is the inlet. Each passage is its two ends and its resistance.
-fn stone(volumes: [Int], releases: [Int], passages: [(Int, Int, Int)], outlet: Int) -> Network {
-  Network {
-    spaces: List.filled_by(volumes.size, index => {
-      Space { volume: volumes[index], release_pressure: releases[index] }
-    }),
-    passages: passages.map(((a, b, resistance)) => Passage { a, b, resistance }),
-    inlets: [0],
-    outlets: [outlet],
-  }
-}
+import ../samples { stone }
 
 fn side_pocket() -> Network {
   stone([1, 20, 3, 7], [0, 30, 40, 0], [(0, 1, 50), (1, 2, 80), (1, 3, 10)], outlet: 2)

@@ -1,0 +1,71 @@
+// Shares that were worked out by hand.
+
+import invasion { Invasion, Network, Shares, Volumes, invade, pressure_test }
+import ../samples { stone }
+
+fn side_pocket(volumes: [Int] = [2, 20, 8, 10]) -> Network {
+  stone(volumes, [0, 30, 40, 0], [(0, 1, 50), (1, 2, 80), (1, 3, 10)], outlet: 2)
+}
+
+// Space 1 is trapped from the start, and space 2 fills.
+fn fork(volumes: [Int]) -> Network { stone(volumes, [0, 0, 0], [(0, 1, 5), (0, 2, 5)], outlet: 2) }
+
+// The filled, trapped and open shares at each time that has any.
+fn shares_up(run: Invasion, scale: Int) -> List<(Int, Int, Int)> {
+  List
+    .filled_by(run.volumes.size, time => run.shares_at(time, scale))
+    .filter_map(shares => shares.map(now => (now.filled, now.trapped, now.open)))
+}
+
+test "an invasion and a test's filling can be read in percent" {
+  percent = [(5, 0, 95), (55, 25, 20), (75, 25, 0)]
+  expect shares_up(invade(side_pocket()), 100) == percent
+  expect shares_up(pressure_test(side_pocket()).filling, 100) == percent
+}
+
+test "a filled share's half is rounded up" {
+  expect shares_up(invade(fork([125, 203, 672])), 100) == [(13, 20, 67), (80, 20, 0)]
+}
+
+test "the shares add up to the scale, even where the nearest whole numbers don't" {
+  expect shares_up(invade(fork([1, 1, 1])), 100) == [(33, 33, 34), (67, 33, 0)]
+  expect shares_up(invade(fork([125, 205, 670])), 100) == [(13, 20, 67), (80, 20, 0)]
+  expect shares_up(invade(fork([1, 1, 0])), 1) == [(1, 0, 0), (1, 0, 0)]
+}
+
+test "the trapped share stays still while the trapped volume does" {
+  expect shares_up(invade(fork([124, 203, 673])), 100) == [(12, 20, 68), (80, 20, 0)]
+}
+
+test "the volumes and the scale can be as large as an Int allows" {
+  (inlet, outlet) = (3_000_000_000_000_000_000, 6_000_000_000_000_000_000)
+  run = invade(stone([inlet, outlet], [0, 0], [(0, 1, 5)], outlet: 1))
+  expect run.shares_at(0, 1_000_000) == Shares { filled: 333_333, trapped: 0, open: 666_667 }
+  expect run.shares_at(0, inlet + outlet) == Shares { filled: inlet, trapped: 0, open: outlet }
+  expect run.shares_at(1, Int.max_value())
+    == Shares { filled: 9_223_372_036_854_775_807, trapped: 0, open: 0 }
+}
+
+test "there's no answer on a scale below 1" {
+  scale = each(0, -100, Int.min_value())
+  expect shares_up(invade(side_pocket()), scale) == []
+}
+
+test "there's no answer at a time that the run doesn't have" {
+  time = each(-1, 3, Int.min_value(), Int.max_value())
+  expect invade(side_pocket()).shares_at(time, 100) is none
+}
+
+test "a network with no volume is invaded, but has no answer on any scale" {
+  scale = each(0, 1, 100, Int.max_value())
+  network = side_pocket([0, 0, 0, 0])
+  expect invade(network).steps.size == 2
+  expect shares_up(invade(network), scale) == []
+}
+
+test "a run that was edited has no shares for volumes that no network could have" {
+  (filled, trapped, open) = each((-1, 2, 2), (2, -1, 2), (2, 2, -1), (Int.max_value(), 0, 1))
+  var run = invade(side_pocket())
+  run.volumes[0] = Volumes { filled, trapped, open }
+  expect run.shares_at(0, 100) is none
+}
