@@ -15,7 +15,7 @@ import ./network as networks
 import ./pockets { find_pockets }
 import ./pressure { falling_bursts, falling_curve, find_bursts, pressure_curve }
 import ./rules
-import ./shares { shares_of }
+import ./shares { shares_of, withdrawal_shares_of }
 import ./tally
 import ./trapping
 import ./volumes as accounts { volumes_over_time }
@@ -36,6 +36,7 @@ pub type Burst = pressure.Burst
 pub type WithdrawalStep = emptying.WithdrawalStep
 pub type WithdrawalFate = emptying.WithdrawalFate
 pub type WithdrawalVolumes = tally.WithdrawalVolumes
+pub type WithdrawalShares = shares.WithdrawalShares
 pub type WithdrawalPoint = pressure.WithdrawalPoint
 
 // The water first reaches an outlet at `time`. If several outlets are also inlets, `outlet` is the
@@ -148,6 +149,11 @@ pub fn pressure_test(network: Network, limit: Int? = none) -> PressureTest fails
 // scale is less than 1, the total volume is 0 or there's no such time.
 pub fn Invasion.shares_at(self, time: Int, scale: Int) -> Shares? {
   shares_of(try @volumes.get(time), scale)
+}
+
+// The same at a time of the withdrawal, along with the stranded share.
+pub fn Withdrawal.shares_at(self, time: Int, scale: Int) -> WithdrawalShares? {
+  withdrawal_shares_of(try @volumes.get(time), scale)
 }
 
 // The filled volume before the first filling step that needs more than `pressure`, or else at the

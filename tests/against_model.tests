@@ -259,6 +259,12 @@ fn expect_same_test(network: Network, limit: Int?) {
 
   total = network.spaces.sum(space => space.volume)
   expect withdrawal.volumes.all(volumes => volumes.filled + volumes.trapped + volumes.open == total)
+  for scale in scales {
+    for time in -1..=withdrawal.volumes.size {
+      shares = withdrawal.shares_at(time, scale)
+      shares_model.expect_withdrawal_shares(shares, withdrawal.volumes.get(time), total, scale)
+    }
+  }
 }
 
 test "a pressure test of any small network goes as the model says" (

@@ -1,6 +1,6 @@
 // Shares that were worked out by hand.
 
-import invasion { Invasion, Network, Shares, Volumes, invade, pressure_test }
+import invasion { Invasion, Network, Shares, Volumes, Withdrawal, invade, pressure_test }
 import ../samples { stone }
 
 fn side_pocket(volumes: [Int] = [2, 20, 8, 10]) -> Network {
@@ -17,10 +17,39 @@ fn shares_up(run: Invasion, scale: Int) -> List<(Int, Int, Int)> {
     .filter_map(shares => shares.map(now => (now.filled, now.trapped, now.open)))
 }
 
+// The same for a withdrawal, along with the stranded share.
+fn shares_down(half: Withdrawal, scale: Int) -> List<(Int, Int, Int, Int)> {
+  List
+    .filled_by(half.volumes.size, time => half.shares_at(time, scale))
+    .filter_map(shares => shares.map(now => (now.filled, now.trapped, now.open, now.stranded)))
+}
+
 test "an invasion and a test's filling can be read in percent" {
   percent = [(5, 0, 95), (55, 25, 20), (75, 25, 0)]
   expect shares_up(invade(side_pocket()), 100) == percent
   expect shares_up(pressure_test(side_pocket()).filling, 100) == percent
+}
+
+test "a withdrawal can be read in parts per thousand" {
+  run = pressure_test(side_pocket())
+  expect shares_down(run.withdrawal, 1000)
+    == [(750, 250, 0, 0), (550, 250, 200, 0), (50, 0, 950, 0)]
+}
+
+// With a limit of 30, spaces 1 to 3 fill. Then space 1 empties, and strands the other two.
+fn long_finger(volumes: [Int] = [1, 2, 4, 8, 16]) -> Network {
+  passages = [(0, 1, 10), (1, 2, 20), (2, 3, 30), (1, 4, 99), (3, 4, 99)]
+  stone(volumes, [0, 8, 5, 5, 0], passages, outlet: 4)
+}
+
+test "the stranded share is a share of the whole network" {
+  run = pressure_test(long_finger(), limit: 30)
+  expect shares_down(run.withdrawal, 100) == [(48, 0, 52, 0), (42, 0, 58, 39)]
+}
+
+test "a stranded share's half is rounded up" {
+  run = pressure_test(long_finger([0, 75, 100, 25, 800]), limit: 30)
+  expect shares_down(run.withdrawal, 100) == [(20, 0, 80, 0), (13, 0, 87, 13)]
 }
 
 test "a filled share's half is rounded up" {
@@ -49,11 +78,21 @@ test "the volumes and the scale can be as large as an Int allows" {
 test "there's no answer on a scale below 1" {
   scale = each(0, -100, Int.min_value())
   expect shares_up(invade(side_pocket()), scale) == []
+  run = pressure_test(side_pocket())
+  expect shares_up(run.filling, scale) == [] and shares_down(run.withdrawal, scale) == []
 }
 
 test "there's no answer at a time that the run doesn't have" {
   time = each(-1, 3, Int.min_value(), Int.max_value())
   expect invade(side_pocket()).shares_at(time, 100) is none
+  run = pressure_test(side_pocket())
+  expect run.filling.shares_at(time, 100) is none and run.withdrawal.shares_at(time, 100) is none
+}
+
+test "each half of a test has its own times" {
+  run = pressure_test(long_finger(), limit: 30)
+  expect run.filling.shares_at(3, 100) == Shares { filled: 48, trapped: 0, open: 52 }
+  expect run.filling.shares_at(4, 100) is none and run.withdrawal.shares_at(2, 100) is none
 }
 
 test "a network with no volume is invaded, but has no answer on any scale" {
@@ -61,6 +100,8 @@ test "a network with no volume is invaded, but has no answer on any scale" {
   network = side_pocket([0, 0, 0, 0])
   expect invade(network).steps.size == 2
   expect shares_up(invade(network), scale) == []
+  run = pressure_test(network)
+  expect shares_up(run.filling, scale) == [] and shares_down(run.withdrawal, scale) == []
 }
 
 test "a run that was edited has no shares for volumes that no network could have" {
@@ -68,4 +109,10 @@ test "a run that was edited has no shares for volumes that no network could have
   var run = invade(side_pocket())
   run.volumes[0] = Volumes { filled, trapped, open }
   expect run.shares_at(0, 100) is none
+}
+
+test "a withdrawal that was edited has no shares if the stranded volume isn't a part of the filled" {
+  var half = copy pressure_test(side_pocket()).withdrawal
+  half.volumes[0].stranded = each(-1, 31, Int.max_value())
+  expect half.shares_at(0, Int.max_value()) is none
 }

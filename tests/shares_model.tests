@@ -1,6 +1,6 @@
 // A literal reading of the rules for shares. It calls nothing in the package.
 
-import invasion { Shares, Volumes }
+import invasion { Shares, Volumes, WithdrawalShares, WithdrawalVolumes }
 
 // `volumes` is none if there's no such time.
 pub fn expect_shares(answer: Shares?, volumes: Volumes?, total: Int, scale: Int) {
@@ -11,6 +11,23 @@ pub fn expect_shares(answer: Shares?, volumes: Volumes?, total: Int, scale: Int)
   expect is_within_a_part(shares.trapped, now.trapped, total, scale)
   expect is_within_a_part(shares.open, now.open, total, scale)
   expect shares.filled + shares.trapped + shares.open == scale
+}
+
+pub fn expect_withdrawal_shares(
+  answer: WithdrawalShares?,
+  volumes: WithdrawalVolumes?,
+  total: Int,
+  scale: Int,
+) {
+  expect_shares(
+    answer.map(now => Shares { filled: now.filled, trapped: now.trapped, open: now.open }),
+    volumes.map(now => Volumes { filled: now.filled, trapped: now.trapped, open: now.open }),
+    total,
+    scale,
+  )
+
+  (some(shares), some(now)) = (answer, volumes) else return
+  expect shares.stranded == nearest(now.stranded, total, scale)
 }
 
 // A half is rounded up.
