@@ -166,7 +166,7 @@ pub fn PressureTest.filled_going_up(self, pressure: Int) -> Int {
       @filling.steps.find_where(step => step.pressure > pressure) else @filling.steps.size
     ].filled
 
-  @filling.volumes[@filling.curve.partition_point(point => point.peak <= pressure)].filled
+  @filling.volumes[@time_going_up(pressure)].filled
 }
 
 // The filled volume before the first withdrawal step whose pressure is less than `pressure`, or
@@ -179,7 +179,25 @@ pub fn PressureTest.filled_going_down(self, pressure: Int) -> Int {
       @withdrawal.steps.find_where(step => step.pressure < pressure) else @withdrawal.steps.size
     ].filled
 
-  @withdrawal.volumes[@withdrawal.curve.partition_point(point => point.lowest >= pressure)].filled
+  @withdrawal.volumes[@time_going_down(pressure)].filled
+}
+
+// `filled_going_up` on a scale. This is none if the scale is less than 1 or the total volume is 0.
+pub fn PressureTest.share_going_up(self, pressure: Int, scale: Int) -> Int? {
+  @filling.shares_at(@time_going_up(pressure), scale)?.filled
+}
+
+// The same for `filled_going_down`.
+pub fn PressureTest.share_going_down(self, pressure: Int, scale: Int) -> Int? {
+  @withdrawal.shares_at(@time_going_down(pressure), scale)?.filled
+}
+
+fn PressureTest.time_going_up(self, pressure: Int) -> Int {
+  @filling.curve.partition_point(point => point.peak <= pressure)
+}
+
+fn PressureTest.time_going_down(self, pressure: Int) -> Int {
+  @withdrawal.curve.partition_point(point => point.lowest >= pressure)
 }
 
 fn report(network: Network, links: networks.Links, take history: trapping.History) -> Invasion {

@@ -230,10 +230,15 @@ fn expect_same_test(network: Network, limit: Int?) {
   }
 
   run = pressure_test(network, limit)
+  total = network.spaces.sum(space => space.volume)
   filling = model.replay(network, limit)
   expect_same_filling(network, run.filling, filling)
   for pressure in pressures_near(filling.steps.map(step => step.pressure)) {
-    expect run.filled_going_up(pressure) == model.filled_going_up(network, filling, pressure)
+    filled = model.filled_going_up(network, filling, pressure)
+    expect run.filled_going_up(pressure) == filled
+    for scale in scales {
+      expect run.share_going_up(pressure, scale) == shares_model.reading(filled, total, scale)
+    }
   }
 
   withdrawal = run.withdrawal
@@ -253,11 +258,13 @@ fn expect_same_test(network: Network, limit: Int?) {
   expect withdrawal.curve == withdrawal_model.curve(network, expected)
   expect withdrawal.bursts == withdrawal_model.bursts(network, expected)
   for pressure in pressures_near(expected.steps.map(step => step.pressure)) {
-    expect run.filled_going_down(pressure)
-      == withdrawal_model.filled_going_down(network, expected, pressure)
+    filled = withdrawal_model.filled_going_down(network, expected, pressure)
+    expect run.filled_going_down(pressure) == filled
+    for scale in scales {
+      expect run.share_going_down(pressure, scale) == shares_model.reading(filled, total, scale)
+    }
   }
 
-  total = network.spaces.sum(space => space.volume)
   expect withdrawal.volumes.all(volumes => volumes.filled + volumes.trapped + volumes.open == total)
   for scale in scales {
     for time in -1..=withdrawal.volumes.size {

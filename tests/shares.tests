@@ -36,6 +36,12 @@ test "a withdrawal can be read in parts per thousand" {
     == [(750, 250, 0, 0), (550, 250, 200, 0), (50, 0, 950, 0)]
 }
 
+test "the readings can be on a scale, going up and going down" {
+  run = pressure_test(side_pocket())
+  expect [49, 50, 80].map(pressure => run.share_going_up(pressure, 1000)) == [50, 550, 750]
+  expect [41, 40, 30].map(pressure => run.share_going_down(pressure, 1000)) == [750, 550, 50]
+}
+
 // With a limit of 30, spaces 1 to 3 fill. Then space 1 empties, and strands the other two.
 fn long_finger(volumes: [Int] = [1, 2, 4, 8, 16]) -> Network {
   passages = [(0, 1, 10), (1, 2, 20), (2, 3, 30), (1, 4, 99), (3, 4, 99)]
@@ -45,6 +51,7 @@ fn long_finger(volumes: [Int] = [1, 2, 4, 8, 16]) -> Network {
 test "the stranded share is a share of the whole network" {
   run = pressure_test(long_finger(), limit: 30)
   expect shares_down(run.withdrawal, 100) == [(48, 0, 52, 0), (42, 0, 58, 39)]
+  expect run.share_going_down(9, 100) == 48 and run.share_going_down(8, 100) == 42
 }
 
 test "a stranded share's half is rounded up" {
@@ -80,6 +87,7 @@ test "there's no answer on a scale below 1" {
   expect shares_up(invade(side_pocket()), scale) == []
   run = pressure_test(side_pocket())
   expect shares_up(run.filling, scale) == [] and shares_down(run.withdrawal, scale) == []
+  expect run.share_going_up(50, scale) is none and run.share_going_down(40, scale) is none
 }
 
 test "there's no answer at a time that the run doesn't have" {
@@ -102,6 +110,7 @@ test "a network with no volume is invaded, but has no answer on any scale" {
   expect shares_up(invade(network), scale) == []
   run = pressure_test(network)
   expect shares_up(run.filling, scale) == [] and shares_down(run.withdrawal, scale) == []
+  expect run.share_going_up(50, scale) is none and run.share_going_down(40, scale) is none
 }
 
 test "a run that was edited has no shares for volumes that no network could have" {

@@ -30,6 +30,11 @@ pub fn expect_withdrawal_shares(
   expect shares.stranded == nearest(now.stranded, total, scale)
 }
 
+// `filled` is the plain reading.
+pub fn reading(filled: Int, total: Int, scale: Int) -> Int? {
+  if scale < 1 or total == 0 { none } else { nearest(filled, total, scale) }
+}
+
 // A half is rounded up.
 fn nearest(volume: Int, total: Int, scale: Int) -> Int {
   parts = i128(volume) * scale
