@@ -1,7 +1,7 @@
 // Invades networks of a million spaces, in the shapes that are hardest on each part of the package,
 // and prints how long each took.
 
-import invasion { Invasion, Network, Passage, Space, invade }
+import invasion { Invasion, Network, Passage, Shares, Space, invade }
 import random
 
 const count = 1_000_000
@@ -28,7 +28,23 @@ fn timed(name: Str, take passages: List<Passage>, inlets: [Int], outlets: [Int])
     "the pockets hold the trapped air",
   )
   check(last.filled + last.trapped == count and last.open == 0, "no space is left open")
+  ask_at_every_time(run)
   run
+}
+
+// Each space is one part in a million. The largest scale needs more than an Int for its products.
+fn ask_at_every_time(run: Invasion) {
+  start = Clock.monotonic()
+  for time, now in run.volumes {
+    parts = Shares { filled: now.filled, trapped: now.trapped, open: now.open }
+    check(run.shares_at(time, count) == parts, "parts per million count the spaces")
+    finest = run.shares_at(time, Int.max_value()) else fail Unexpected { what: "no shares" }
+    check(finest.filled + finest.trapped + finest.open == Int.max_value(), "the shares add up")
+  }
+
+  elapsed = Clock.monotonic() - start
+  Console.print("  its shares at every time, on two scales, in {elapsed}")
+  check(elapsed < 10s, "the shares take a moment and not minutes")
 }
 
 // The water goes from one face to the opposite one. On a large lattice, it gets across at the

@@ -28,7 +28,29 @@ fn timed(name: Str, network: Network, limit: Int? = none) -> PressureTest {
     last.stranded == run.withdrawal.stranded.sum(body => body.volume),
     "the bodies hold the stranded water",
   )
+  ask_at_every_time(run)
   run
+}
+
+// Each space is one part in a million, so on that scale the shares are the volumes.
+fn ask_at_every_time(run: PressureTest) {
+  start = Clock.monotonic()
+  for time, now in run.filling.volumes {
+    check(run.filling.shares_at(time, count)?.filled == now.filled, "the filled share")
+  }
+
+  for time, now in run.withdrawal.volumes {
+    check(run.withdrawal.shares_at(time, count)?.stranded == now.stranded, "the stranded share")
+  }
+
+  elapsed = Clock.monotonic() - start
+  Console.print("  its shares at every time in {elapsed}")
+  check(elapsed < 10s, "the shares take a moment and not minutes")
+
+  for pressure in 0..=max_pressure by 100 {
+    check(run.share_going_up(pressure, count) == run.filled_going_up(pressure), "going up")
+    check(run.share_going_down(pressure, count) == run.filled_going_down(pressure), "going down")
+  }
 }
 
 // The inlets are one face, and the outlets are the opposite one.
