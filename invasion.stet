@@ -148,11 +148,27 @@ pub fn pressure_test(network: Network, limit: Int? = none) -> PressureTest fails
 // The volumes at `time`, on a scale where the total volume is `scale` parts. This is none if the
 // scale is less than 1, the total volume is 0 or there's no such time.
 pub fn Invasion.shares_at(self, time: Int, scale: Int) -> Shares? {
+  claim never panics
+  claim terminates
+  claim if @volumes.get(time) is some(now) {
+    shares.are_shares_of(now, scale, result)
+  } else {
+    result is none
+  }
+
   shares_of(try @volumes.get(time), scale)
 }
 
 // The same at a time of the withdrawal, along with the stranded share.
 pub fn Withdrawal.shares_at(self, time: Int, scale: Int) -> WithdrawalShares? {
+  claim never panics
+  claim terminates
+  claim if @volumes.get(time) is some(now) {
+    shares.are_withdrawal_shares_of(now, scale, result)
+  } else {
+    result is none
+  }
+
   withdrawal_shares_of(try @volumes.get(time), scale)
 }
 
@@ -184,11 +200,22 @@ pub fn PressureTest.filled_going_down(self, pressure: Int) -> Int {
 
 // `filled_going_up` on a scale. This is none if the scale is less than 1 or the total volume is 0.
 pub fn PressureTest.share_going_up(self, pressure: Int, scale: Int) -> Int? {
+  claim never panics
+  claim terminates
+  spec time = @filling.steps.find_where(step => step.pressure > pressure) else @filling.steps.size
+  claim result == @filling.shares_at(time, scale)?.filled
+
   @filling.shares_at(@time_going_up(pressure), scale)?.filled
 }
 
 // The same for `filled_going_down`.
 pub fn PressureTest.share_going_down(self, pressure: Int, scale: Int) -> Int? {
+  claim never panics
+  claim terminates
+  spec time =
+    @withdrawal.steps.find_where(step => step.pressure < pressure) else @withdrawal.steps.size
+  claim result == @withdrawal.shares_at(time, scale)?.filled
+
   @withdrawal.shares_at(@time_going_down(pressure), scale)?.filled
 }
 

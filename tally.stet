@@ -13,6 +13,10 @@ import ./withdrawal_rules
 // The volume of all the spaces that are in each state. `stranded` is a part of `filled`.
 pub data WithdrawalVolumes { filled: Int, trapped: Int, open: Int, stranded: Int }
 
+internal spec fn WithdrawalVolumes.are_possible(self) -> Bool {
+  0 <= @stranded <= @filled and @trapped >= 0 and @open >= 0
+}
+
 // The volumes at each time from 0 to `last_time`.
 internal fn withdrawal_volumes(
   network: Network,

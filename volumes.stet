@@ -9,6 +9,10 @@ import ./trapping { Fate, State }
 // The volume of all the spaces that are in each state.
 pub data Volumes { filled: Int, trapped: Int, open: Int }
 
+internal spec fn Volumes.are_possible(self) -> Bool {
+  @filled >= 0 and @trapped >= 0 and @open >= 0
+}
+
 // The volumes at each time from 0 to `last_time`.
 internal fn volumes_over_time(network: Network, fates: [Fate], last_time: Size) -> List<Volumes> {
   proved require network.is_valid() and fates.size == network.spaces.size
