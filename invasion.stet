@@ -272,6 +272,7 @@ spec fn Invasion.is_filling_of(self, network: Network) -> Bool {
     and rules.fills_no_space_twice(network, @steps)
     and @volumes.size == @steps.size + 1
     and rules.accounts_for_volume(network, @fates, @volumes)
+    and (every now in @volumes { now.are_possible() })
     and pockets.hold_the_trapped_air(network.spaces, @fates, @pockets)
     and pockets.are_whole(network, @fates, @pockets)
     and pockets.are_connected(network, @fates, @pockets)
@@ -292,6 +293,7 @@ spec fn Withdrawal.follows(self, network: Network, filling: Invasion) -> Bool {
     and withdrawal_rules.opens_just_vented_air(network, @steps, @fates)
     and @volumes.size == @steps.size + 1
     and withdrawal_rules.accounts_for_volume(network, @fates, @volumes)
+    and (every now in @volumes { now.are_possible() })
     and withdrawal_rules.are_stranded_bodies(network, @fates, @stranded)
     and withdrawal_rules.are_freeing_times(filling.pockets, @fates, @freed_at)
     and pressure.is_falling_curve_of(@steps, @volumes, @curve)
