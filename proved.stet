@@ -1,8 +1,15 @@
 // What's true of the shares of any run, in terms of the network that it came from. These say what
 // mustn't go wrong in a table or a plot, whichever way each share is rounded.
 
-import ./invasion { Invasion, Network, Withdrawal, invade, pressure_test }
-import ./shares { is_nearest }
+part proofs/proved
+
+import ./invasion {
+  Fate, Invasion, Network, Volumes, Withdrawal, WithdrawalFate, WithdrawalVolumes, invade,
+  pressure_test,
+}
+import ./rules
+import ./shares { Shares, WithdrawalShares, is_nearest }
+import ./withdrawal_rules
 
 pub proof fn an_invasion_has_true_shares(network: Network, time: Int, scale: Int) {
   claim if invade(network) returns run {
@@ -40,12 +47,69 @@ pub proof fn a_test_has_true_readings(network: Network, limit: Int?, pressure: I
   }
 }
 
+// A plot never shows water leaving or a pocket shrinking on the way up, or the reverse on the way
+// down.
+pub proof fn an_invasions_shares_go_one_way(
+  network: Network,
+  earlier: Int,
+  later: Int,
+  scale: Int,
+) {
+  require earlier <= later
+
+  claim if invade(network) returns run {
+    only_fill(run.shares_at(earlier, scale), run.shares_at(later, scale))
+  }
+
+  if invade(network) returns run {
+    filling_shares_go_one_way(network, run, earlier, later, scale)
+  }
+}
+
+pub proof fn a_tests_shares_go_one_way(
+  network: Network,
+  limit: Int?,
+  earlier: Int,
+  later: Int,
+  scale: Int,
+) {
+  require earlier <= later
+
+  claim if pressure_test(network, limit) returns run {
+    only_fill(run.filling.shares_at(earlier, scale), run.filling.shares_at(later, scale))
+      and only_empty(
+        run.withdrawal.shares_at(earlier, scale),
+        run.withdrawal.shares_at(later, scale),
+      )
+  }
+
+  if pressure_test(network, limit) returns run {
+    filling_shares_go_one_way(network, run.filling, earlier, later, scale)
+    withdrawal_shares_go_one_way(network, run.withdrawal, earlier, later, scale)
+  }
+}
+
+spec fn only_fill(earlier: Shares?, later: Shares?) -> Bool {
+  if earlier is some(first) and later is some(second) {
+    first.filled <= second.filled and first.trapped <= second.trapped and first.open >= second.open
+  }
+}
+
+spec fn only_empty(earlier: WithdrawalShares?, later: WithdrawalShares?) -> Bool {
+  if earlier is some(first) and later is some(second) {
+    first.filled >= second.filled
+      and first.trapped >= second.trapped
+      and first.open <= second.open
+      and first.stranded <= second.stranded
+  }
+}
+
 spec fn are_true_shares(
   network: Network,
   run: Invasion,
   time: Int,
   scale: Int,
-  answer: invasion.Shares?,
+  answer: Shares?,
 ) -> Bool {
   total = network.total_volume()
   has_answer = scale >= 1 and total != 0 and 0 <= time <= run.steps.size
@@ -63,7 +127,7 @@ spec fn are_true_withdrawal_shares(
   half: Withdrawal,
   time: Int,
   scale: Int,
-  answer: invasion.WithdrawalShares?,
+  answer: WithdrawalShares?,
 ) -> Bool {
   total = network.total_volume()
   has_answer = scale >= 1 and total != 0 and 0 <= time <= half.steps.size
