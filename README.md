@@ -4,6 +4,7 @@ in the inlets and always takes the easiest passage next, as long as the air behi
 still get to an outlet. You get back the filling order, the trapped pockets, the bursts, the moment of
 breakthrough and a curve of pressure against filled volume. A [pressure test](#a-pressure-test) stops
 at a limit and withdraws the water again, to give both curves and the water that never comes back.
+The volumes also come [as percentages, or on any scale](#percentages-and-other-scales).
 
 Add it to a project with `stet add PATH/TO/THIS/FOLDER seep/invasion`, and then:
 
@@ -167,6 +168,60 @@ withdrawal's share. The test rehearses the withdrawal to guess its order, and se
 wherever stranded water spoils the guess by leaving a pocket sealed. So a network that's built to
 spoil it at every step could take up to n² log n.
 
+## Percentages and other scales
+On a *scale*, the network's total volume, inlets and all, counts as that many parts: 100 for percent,
+or 1000000 for parts per million. A volume's *share* is how many parts it makes.
+
+```stet
+import seep/invasion { Network, Passage, Space, invade }
+
+fn main() {
+  run = invade(Network {
+    spaces: [Space { volume: 1 }, Space { volume: 20 }, Space { volume: 3 }, Space { volume: 7 }],
+    passages: [
+      Passage { a: 0, b: 1, resistance: 50 },
+      Passage { a: 1, b: 2, resistance: 80 },
+      Passage { a: 1, b: 3, resistance: 10 },
+    ],
+    inlets: [0],
+    outlets: [2],
+  })
+
+  Console.print("    time  filled trapped    open")
+  for time in 0..=run.steps.size {
+    shares = run.shares_at(time, scale: 100) else {
+      Console.print("the network has no volume")
+      return
+    }
+
+    cells = ["{time}", "{shares.filled}%", "{shares.trapped}%", "{shares.open}%"]
+    Console.print(cells.map(cell => cell.pad_start(8)).join(""))
+  }
+}
+```
+```text
+    time  filled trapped    open
+       0      3%      0%     97%
+       1     68%     23%      9%
+       2     77%     23%      0%
+```
+
+| Call | What it gives |
+|-|-|
+| `run.shares_at(time, scale)` of an invasion, or `run.filling.shares_at(time, scale)` of a test | The `filled`, `trapped` and `open` shares, as `Shares`. |
+| `run.withdrawal.shares_at(time, scale)` | Those and the `stranded` share, as `WithdrawalShares`. It too is a share of the whole network. |
+| `run.share_going_up(pressure, scale)` and `run.share_going_down(pressure, scale)` | The filled share at the time that the plain reading is taken from. |
+
+Each gives none if the scale is less than 1, the total volume is 0, or the run or half has no such time.
+
+Shares are Ints. The filled and stranded shares are the nearest whole number, with a half rounded up.
+The trapped share is the nearest too, with a half rounded down, and the open share is the rest, so
+**filled, trapped and open always add up to the scale.** The open share is less than one part from the
+exact figure, but it isn't always the nearest. At time 1 above, it's exactly 3 of 31, or 9.7%.
+
+Asking for the shares at a million times takes about 10 ms. Pockets, bodies of water, bursts and curves
+stay in your own units.
+
 ## What's proved
 For every network, of `invade`:
 - Each step takes the easiest passage from water to open air, with ties as above, and the water only
@@ -207,10 +262,19 @@ For every network and limit, of `pressure_test`:
   withdrawal pressure only if `invade` would accept the network, and then names the first.
 - It always ends and never panics, and so do the readings.
 
-The proofs stop at what those two functions return, and what the readings, `state_at` and
+For every run of either, and every time, pressure and scale, of the shares:
+- Each is rounded as described above, and is less than one part from the exact figure.
+- Filled, trapped and open add up to the scale. None is negative, and stranded is never above filled.
+- During a filling, the filled and trapped shares never fall, and the open share never rises. During
+  a withdrawal it's the other way around, and the stranded share never falls.
+- A reading on a scale is the filled share at the time that the plain reading is taken from.
+- There's no answer in just the three cases above. Asking always ends, and never panics.
+
+The proofs stop at what those two functions return, and what the readings, `shares_at`, `state_at` and
 `is_stranded_at` read from that. They take the claims of Stet's standard and graph libraries as
-given, and they assume that memory doesn't run out. The only rule that's checked at run time is that
-your network is valid.
+given, and they assume that memory doesn't run out. The only rules that are checked at run time are that
+your network is valid, and that the volumes whose shares you ask for are possible, since you can edit a
+run.
 
 Your own proofs can build on these. You can call `invade` and `pressure_test` under `must not panic`
 and `must terminate`, and look up the positions and times that they return without testing them
@@ -220,14 +284,15 @@ first.
 - The wording of each refusal's message.
 - Which flaw is named when a network has several, and isn't too large, and that a test names the same
   one as `invade`.
-- That the proofs carry over to a program that imports the package. test/import.sh proves four such
+- That the proofs carry over to a program that imports the package. test/import.sh proves six such
   programs, and checks what the examples above print.
 - That networks of a million spaces finish, and that large lattices break through at the known
   percolation thresholds. The times above were measured, and nothing checks how they grow. A script
-  checks only that pressure tests of a million spaces take under a minute each.
+  checks only that pressure tests of a million spaces take under a minute each, and that asking for
+  the shares at every time of such a run takes under ten seconds.
 - The demo, by when and where its water breaks through.
 
-The tests also compare every field, the readings and refusals with a slow, literal model of the
+The tests also compare every field, the readings, shares and refusals with a slow, literal model of the
 spec. They do that on small networks, on worn lattices, and with volumes, resistances, release
 pressures, heights and gravity at the ends of an Int. No test builds a network of more than 2^30
 spaces or passages, so that refusal rests on its proof alone.

@@ -19,7 +19,7 @@ readme_block() {
   ' "$package/README.md"
 }
 
-for example in 1 2; do
+for example in 1 2 3; do
   echo "README.md's example $example prints what it says, and is proved never to panic"
   { echo 'must not panic'; readme_block stet $example; } > src/main.stet
   stet run src/main.stet > printed
@@ -142,6 +142,44 @@ fn main() {
   network = Network { spaces: [Space {}, Space {}], passages, inlets: [0], outlets: [1] }
   look_up_everything(network, number)
   _ = follow(network, number)
+}
+END
+stet prove --thorough
+
+echo "So do a user's claims about shares"
+cat > src/main.stet << 'END'
+must not panic
+must terminate
+
+import seep/invasion { Network, Passage, Space, invade, pressure_test }
+
+// A network with any volume always has an answer in percent, and the percentages add up.
+fn percent_at_end(network: Network) -> Int {
+  proved require network.spaces.sum(space => space.volume) > 0
+  claim if succeeds { result == 100 }
+
+  run = invade(network)
+  shares = run.shares_at(run.steps.size, 100) else panic("no shares")
+  shares.filled + shares.trapped + shares.open
+}
+
+// So do a withdrawal and the readings.
+fn print_test(network: Network, pressure: Int) {
+  proved require network.spaces.sum(space => space.volume) > 0
+
+  run = pressure_test(network)
+  shares = run.withdrawal.shares_at(0, 100) else panic("no shares")
+  up = run.share_going_up(pressure, 100) else panic("no reading going up")
+  down = run.share_going_down(pressure, 100) else panic("no reading going down")
+  Console.print("{shares} {up} {down}")
+}
+
+fn main() {
+  number = Env.args().size
+  passages = [Passage { a: 0, b: 1, resistance: number }]
+  network = Network { spaces: [Space {}, Space {}], passages, inlets: [0], outlets: [1] }
+  _ = percent_at_end(network)
+  print_test(network, number)
 }
 END
 stet prove --thorough
