@@ -178,7 +178,6 @@ fn Supply.regrow(
     @depths = proof_only(Depths { of: @depths.of.with_item_at(space, @depths.of[source] + 1) })
     neighbors = exits_of(network, links, space).neighbors
     for index, next in neighbors {
-      invariant every graft in grafts.items() { @is_real(network, dry_from, graft) }
       invariant every other in before { other.space == space or grafts.items().has(other) }
       invariant every done in 0..index {
         @fed_until[neighbors[done]] == end_of_time
