@@ -238,17 +238,18 @@ For every network, of `invade`:
 - Each pocket is one whole body of air. Its spaces are all connected, and from the moment that it's
   sealed, every passage out of it leads to water. So a body is never split, and two are never given
   as one. The pockets are in the order described above.
-- `invade` refuses just the networks that are listed above. The reason that it gives is true of the
-  network, and any space or passage that it names has that flaw. A network that's too large is
-  refused for that, whatever else is wrong with it.
+- `invade` refuses just the networks that are listed under [What you give it](#what-you-give-it). The
+  reason that it gives is true of the network, and any space or passage that it names has that flaw.
+  A network that's too large is refused for that, whatever else is wrong with it.
 - `invade` always ends, and never panics.
 
 For every network and limit, of `pressure_test`:
 - The filling keeps all of those rules about steps, air, volumes, breakthrough, the curve, bursts and
-  pockets, except that it stops at the limit. No step needs more, and every passage from water to open
-  air that's left does.
-- The withdrawal starts with each space as the filling left it. Each step empties the first space that
-  can empty, in the order above, and it only stops when none can. Nothing else empties a space.
+  pockets, except that it stops at the limit. No step needs more than the limit, and the filling only
+  stops when no passage from water to open air is within it.
+- The withdrawal starts with each space as the filling left it. Of the spaces that can empty, each
+  step takes the one with the highest pressure, or on a tie, the one that was filled last. It only
+  stops when none can empty, and nothing else empties a space.
 - At every time, water is called stranded exactly when no route through water leads to an inlet. Water
   that has lost every such route never empties.
 - At every time, a space is open exactly when a route with no water in it leads to an outlet.
@@ -258,23 +259,26 @@ For every network and limit, of `pressure_test`:
   else, each is whole and connected, and they're in order.
 - All of a pocket's spaces are freed at its time in `freed_at`, or else they all stay trapped.
 - The falling curve, its bursts and both readings are as described above.
-- It refuses just the networks that are described above, with a reason that's true. It names a
-  withdrawal pressure only if `invade` would accept the network, and then names the first.
+- It refuses just the networks that `invade` refuses, and those with a withdrawal pressure that doesn't
+  fit in an Int. Its reason is true. It gives `:withdrawal_overflow` only if `invade` would accept the
+  network, and then names the first such space.
 - It always ends and never panics, and so do the readings.
 
-For every run of either, and every time, pressure and scale, of the shares:
-- Each is rounded as described above, and is less than one part from the exact figure.
+For the shares of any run of either function, at every time, pressure and scale:
+- Each share is rounded as described above, and is less than one part from the exact figure.
 - Filled, trapped and open add up to the scale. None is negative, and stranded is never above filled.
 - During a filling, the filled and trapped shares never fall, and the open share never rises. During
   a withdrawal it's the other way around, and the stranded share never falls.
 - A reading on a scale is the filled share at the time that the plain reading is taken from.
-- There's no answer in just the three cases above. Asking always ends, and never panics.
+- You get none exactly when the scale is less than 1, the total volume is 0, or there's no such time.
+  Asking always ends, and never panics.
 
 The proofs stop at what those two functions return, and what the readings, `shares_at`, `state_at` and
 `is_stranded_at` read from that. They take the claims of Stet's standard and graph libraries as
-given, and they assume that memory doesn't run out. The only rules that are checked at run time are that
-your network is valid, and that the volumes whose shares you ask for are possible, since you can edit a
-run.
+given, and they assume that memory doesn't run out. They show that each call ends, but not how soon.
+
+These rules are about a run as it was returned. If you edit one, `shares_at` works from the volumes
+that you put there, and gives none if no network could have them, as when one is negative.
 
 Your own proofs can build on these. You can call `invade` and `pressure_test` under `must not panic`
 and `must terminate`, and look up the positions and times that they return without testing them
