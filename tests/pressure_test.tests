@@ -4,6 +4,7 @@ import invasion {
   Burst, Network, Passage, Pocket, PressureTest, Space, Volumes, invade, pressure_test,
 }
 import ../samples { stone }
+import ../test/patterns { hub_limit, hub_of_pockets, summary, tile_a, tile_b, tiled }
 
 fn side_pocket() -> Network {
   stone([1, 20, 3, 7], [0, 30, 40, 0], [(0, 1, 50), (1, 2, 80), (1, 3, 10)], outlet: 2)
@@ -158,4 +159,19 @@ test "one step can strand several bodies of water, which come in the order of th
   )
   expect run.withdrawal.stranded
     == [Pocket { time: 1, spaces: [2, 4], volume: 20 }, Pocket { time: 1, spaces: [3], volume: 8 }]
+}
+
+test "lattices that repeat a tile strand many bodies of water" {
+  expect summary(pressure_test(tiled(tile_a(), 30, 30)))
+    == "708 up, 336 down: 402 filled, 66 trapped, 432 open, 372 stranded in 113"
+  expect summary(pressure_test(tiled(tile_b(), 6, 100)))
+    == "494 up, 201 down: 299 filled, 0 trapped, 301 open, 293 stranded in 52"
+}
+
+test "the pockets around a stranded hub are freed one by one, from their other sides" {
+  run = pressure_test(hub_of_pockets(5), hub_limit)
+  expect run.filling.pockets.flat_map(pocket => pocket.spaces) == [10, 11, 12, 13, 14]
+  expect run.withdrawal.steps.map(step => step.space) == [2, 5, 6, 7, 8, 9]
+  expect run.withdrawal.fates[3] == :stranded(1) and run.withdrawal.fates[4] == :stranded(6)
+  expect summary(run) == "8 up, 6 down: 3 filled, 0 trapped, 12 open, 2 stranded in 2"
 }

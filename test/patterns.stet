@@ -1,0 +1,81 @@
+// Builds networks that repeat a pattern, for the scripts here and for the tests.
+
+import invasion { Network, Passage, PressureTest, Space }
+
+// A space's release pressure, and the resistances of the passages to its right and below it.
+pub data Cell { right: Int, below: Int, release: Int }
+
+// The cells are listed row by row.
+pub data Tile { rows: List<List<Cell>>, gravity: Int }
+
+// Each grid has one digit for each cell, with a slash between rows.
+fn tile_of(right: Str, below: Str, release: Str, unit: Int, gravity: Int) -> Tile {
+  [rights, belows, releases] = [right, below, release].map(grid => {
+    grid.split('/').map(row => row.bytes.map(digit => unit * Int(digit - '0')))
+  }) else panic("there are three grids")
+
+  rows = List.filled_by(rights.size, row => List.filled_by(rights[row].size, column => {
+    Cell { right: rights[row][column], below: belows[row][column], release: releases[row][column] }
+  }))
+
+  Tile { rows, gravity }
+}
+
+pub fn tile_a() -> Tile {
+  tile_of("812/761/213/336", "183/146/345/843", "289/289/781/748", unit: 1, gravity: 0)
+}
+
+pub fn tile_b() -> Tile {
+  tile_of("87/82", "93/87", "95/67", unit: 1_000_000, gravity: 1)
+}
+
+// A square lattice whose first row is the inlets, and whose last row is the outlets.
+pub fn tiled(tile: Tile, width: Size, depth: Size) -> Network {
+  var spaces = List<Space>(), passages = List<Passage>()
+  for row in 0..depth {
+    cells = tile.rows[row % tile.rows.size]
+    for column in 0..width {
+      (a, cell) = (spaces.size, cells[column % cells.size])
+      spaces.push(Space { height: -row, release_pressure: cell.release })
+      if column + 1 < width {
+        passages.push(Passage { a, b: a + 1, resistance: cell.right })
+      }
+
+      if row + 1 < depth {
+        passages.push(Passage { a, b: a + width, resistance: cell.below })
+      }
+    }
+  }
+
+  inlets = List.filled_by(width, column => Int(column))
+  outlets = inlets.map(column => (depth - 1) * width + column)
+  Network { spaces, passages, inlets, outlets, gravity: tile.gravity }
+}
+
+pub const hub_limit = 50
+
+// At `hub_limit`, space 3 borders `count` pockets, and it's stranded before it can free them. Each
+// pocket borders one space of a row that feeds space 4.
+pub fn hub_of_pockets(count: Size) -> Network {
+  var spaces = List.filled(5 + 2 * count, Space {})
+  spaces[2].release_pressure = 3 * count
+  spaces[3].release_pressure = 2 * count
+  var ends: List<(Int, Int, Int)> = [(0, 2, 5), (2, 3, 5), (2, 1, 99), (3, 1, 99), (5, 1, 99)]
+  for index in 0..count {
+    (rim, pocket) = (5 + index, 5 + count + index)
+    spaces[rim].release_pressure = index + 1
+    ends.extend([(0, rim, 1), (rim, 4, 0), (rim, pocket, 99), (pocket, 3, 99)])
+    if index > 0 { ends.push((rim - 1, rim, 1)) }
+  }
+
+  passages = ends.map(((a, b, resistance)) => Passage { a, b, resistance })
+  Network { spaces, passages, inlets: [0], outlets: [1] }
+}
+
+// The steps of both halves, and the volumes and bodies of water at the end.
+pub fn summary(run: PressureTest) -> Text {
+  down = run.withdrawal
+  last = down.volumes[down.steps.size]
+  "{run.filling.steps.size} up, {down.steps.size} down: {last.filled} filled, "
+    + "{last.trapped} trapped, {last.open} open, {last.stranded} stranded in {down.stranded.size}"
+}

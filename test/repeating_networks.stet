@@ -1,0 +1,59 @@
+// Checks that pressure tests of networks that repeat a pattern take seconds, and not minutes.
+
+import invasion { Network, PressureTest, pressure_test }
+import ./patterns { hub_limit, hub_of_pockets, summary, tile_a, tile_b, tiled }
+
+data Unexpected { what: Text }
+
+// A million spaces may take ten seconds.
+const time_per_space = 10us
+
+// Other scripts share the machine, so a test is only too slow if it's so three times running.
+fn timed(name: Str, network: Network, limit: Int? = none) -> (PressureTest, Duration) {
+  var times = List<Duration>()
+  while times.size < 3 {
+    start = Clock.monotonic()
+    run = pressure_test(network, limit)
+    elapsed = Clock.monotonic() - start
+    if elapsed < time_per_space * network.spaces.size { return (run, elapsed) }
+    times.push(elapsed)
+  }
+
+  fail Unexpected { what: "{name} has {network.spaces.size} spaces, and took {times}" }
+}
+
+fn check(name: Str, network: Network, expected: Str, limit: Int? = none) {
+  (run, elapsed) = timed(name, network, limit)
+  Console.print("{name}: {summary(run)}, in {elapsed}")
+  if summary(run) != expected { fail Unexpected { what: "{name} should give {expected}" } }
+}
+
+fn main() {
+  // These come first so that a slow build fails in seconds.
+  _ = timed("a small lattice of tile A", tiled(tile_a(), 400, 400))
+  _ = timed("a short strip of tile B", tiled(tile_b(), 6, 6_666))
+  _ = timed("a small hub", hub_of_pockets(50_000), hub_limit)
+
+  check(
+    "tile A",
+    tiled(tile_a(), 1000, 1000),
+    "832584 up, 276616 down: 556968 filled, 77252 trapped, 365780 open, 555968 stranded in 109873",
+  )
+  check(
+    "tile B at an even depth",
+    tiled(tile_b(), 6, 53_332),
+    "266654 up, 106665 down: 159995 filled, 0 trapped, 159997 open, 159989 stranded in 26668",
+  )
+  check(
+    "tile B at an odd depth",
+    tiled(tile_b(), 6, 13_333),
+    "66659 up, 6673 down: 59992 filled, 0 trapped, 20006 open, 59986 stranded in 3",
+  )
+  check(
+    "the hub",
+    hub_of_pockets(499_997),
+    "500000 up, 499998 down: 3 filled, 0 trapped, 999996 open, 2 stranded in 2",
+    hub_limit,
+  )
+  _ = timed("a million spaces of tile B", tiled(tile_b(), 6, 166_666))
+}
