@@ -1,6 +1,7 @@
 // Builds networks that repeat a pattern, for the scripts here and for the tests.
 
 import invasion { Network, Passage, PressureTest, Space }
+import random
 
 // A space's release pressure, and the resistances of the passages to its right and below it.
 pub data Cell { right: Int, below: Int, release: Int }
@@ -27,6 +28,19 @@ pub fn tile_a() -> Tile {
 
 pub fn tile_b() -> Tile {
   tile_of("87/82", "93/87", "95/67", unit: 1_000_000, gravity: 1)
+}
+
+// A tile of up to 4 by 4 digits. Under gravity they're millions, so that height only settles ties.
+pub fn drawn_tile(edit rng: random.Rng) -> Tile {
+  (width, depth, gravity) = (rng.between(1, 4), rng.between(1, 4), rng.below(2))
+  unit = if gravity == 0 { 1 } else { 1_000_000 }
+  rows = List.filled_by(depth, _ => List.filled_by(width, _ => Cell {
+    right: unit * rng.between(1, 9),
+    below: unit * rng.between(1, 9),
+    release: unit * rng.between(1, 9),
+  }))
+
+  Tile { rows, gravity }
 }
 
 // A square lattice whose first row is the inlets, and whose last row is the outlets.

@@ -1,7 +1,8 @@
 // Checks that pressure tests of networks that repeat a pattern take seconds, and not minutes.
 
 import invasion { Network, PressureTest, pressure_test }
-import ./patterns { hub_limit, hub_of_pockets, summary, tile_a, tile_b, tiled }
+import random
+import ./patterns { drawn_tile, hub_limit, hub_of_pockets, summary, tile_a, tile_b, tiled }
 
 data Unexpected { what: Text }
 
@@ -28,8 +29,35 @@ fn check(name: Str, network: Network, expected: Str, limit: Int? = none) {
   if summary(run) != expected { fail Unexpected { what: "{name} should give {expected}" } }
 }
 
+// A strip or a sheet of about `count` spaces. Its last rows are the same at any size, since tiles
+// repeat every 12 rows.
+fn drawn_lattice(seed: Int, count: Size) -> Network {
+  var rng = random.new(seed)
+  width = if seed % 4 == 0 { count.isqrt() } else { rng.between(2, 12) }
+  tiled(drawn_tile(edit rng), width, (count / width).round_down(12) + rng.below(12))
+}
+
+// Few tiles are hard, and nobody can tell which. So this tries thousands on small lattices, and
+// then the slowest of them on large ones.
+fn check_drawn_tiles() {
+  var tried = List.filled_by(8000, seed => {
+    network = drawn_lattice(seed, 5_000)
+    start = Clock.monotonic()
+    _ = pressure_test(network)
+    (seed, Clock.monotonic() - start)
+  })
+
+  tried.sort_by(((_, elapsed)) => elapsed)
+  for (seed, _) in tried.last_items(20) {
+    (_, elapsed) = timed("the tile of seed {seed}", drawn_lattice(seed, 100_000))
+    Console.print("the tile of seed {seed} in {elapsed}")
+  }
+}
+
 fn main() {
-  // These come first so that a slow build fails in seconds.
+  check_drawn_tiles()
+
+  // These come before the larger ones so that a slow build fails in seconds.
   _ = timed("a small lattice of tile A", tiled(tile_a(), 400, 400))
   _ = timed("a short strip of tile B", tiled(tile_b(), 6, 6_666))
   _ = timed("a small hub", hub_of_pockets(50_000), hub_limit)
