@@ -122,16 +122,15 @@ internal fn Forest.split(edit self, cluster: u32, level: Level) {
 internal fn Forest.set_mark(edit self, item: u32, mark: Mark, is_on: Bool) {
   proved require item < @item_count
   claim @item_count == old @item_count and @nodes.size == old @nodes.size
-  claim every other in 0..@item_count {
-    if other != item { @nodes[other].marks == (old @nodes)[other].marks }
-  }
+  claim @item_marks()
+    == (old self).item_marks().with_item_at(item, with_mark((old @nodes)[item].marks, mark, is_on))
 
-  bit = u32(1) << mark
-  marks = if is_on { @nodes[item].marks | bit } else { @nodes[item].marks & ~bit }
-  @nodes[item].marks = marks
+  @nodes[item].marks = with_mark(@nodes[item].marks, mark, is_on)
+  spec after = @item_marks()
   var node = item
   while @parent_within(node, mark - 1) is some(parent) {
     decreases (1 << 32) - @nodes[node].weight
+    invariant @item_marks() == after
 
     below = @marks_below(parent)
     if below == @nodes[parent].marks { return }
@@ -144,7 +143,7 @@ internal fn Forest.set_mark(edit self, item: u32, mark: Mark, is_on: Bool) {
 internal fn Forest.has_mark(self, cluster: u32, mark: Mark) -> Bool {
   proved require @has(cluster)
 
-  (@nodes[cluster].marks & (u32(1) << mark)) != 0
+  includes(@nodes[cluster].marks, mark)
 }
 
 // One such item. This doesn't improve the balance, so follow it with a climb from that item.
@@ -222,7 +221,23 @@ fn Forest.marks_below(self, node: u32) -> u32 {
   @nodes[@nodes[node].left].marks | @nodes[@nodes[node].right].marks
 }
 
+fn includes(marks: u32, mark: Mark) -> Bool { (marks & (u32(1) << mark)) != 0 }
+
+fn with_mark(marks: u32, mark: Mark, is_on: Bool) -> u32 {
+  claim every other: Mark {
+    includes(result, other) == if other == mark { is_on } else { includes(marks, other) }
+  }
+
+  if is_on { marks | (u32(1) << mark) } else { marks & ~(u32(1) << mark) }
+}
+
 internal spec fn Forest.has(self, node: Int) -> Bool { 0 <= node < @nodes.size }
+
+internal spec fn Forest.marked_count(self, mark: Mark) -> Int {
+  @item_marks().count(marks => includes(marks, mark))
+}
+
+spec fn Forest.item_marks(self) -> [u32] { @nodes[..@item_count].map(item => item.marks) }
 
 // The nodes, the roots and the items' marks are the same as before.
 internal spec fn Forest.only_rearranges(self, before: Forest) -> Bool {
@@ -231,7 +246,7 @@ internal spec fn Forest.only_rearranges(self, before: Forest) -> Bool {
     and (every node in 0..@nodes.size {
       (@nodes[node].parent == no_parent) == (before.nodes[node].parent == no_parent)
     })
-    and every item in 0..@item_count { @nodes[item].marks == before.nodes[item].marks }
+    and @item_marks() == before.item_marks()
 }
 
 // The node agrees with its parent and its children. So weights rise toward a root, and there's no
