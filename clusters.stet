@@ -21,13 +21,15 @@ const max_level = 31
 // An end is marked with its passage's level, which is never 0, and with this if it's in an inlet.
 const inlet_mark = 0
 
+type PassageLevel = u8 where it <= max_level
+
 internal type Clusters {
   // Its items are the ends of the passages. Those of passage p are 2p and 2p + 1.
   forest: Forest,
   // One of each space's ends, if it started with a passage to other water.
   end_in: List<u32?>,
   // Each passage's level, or 0 if it has been cut or never joined two spaces of water.
-  levels: List<u8>,
+  levels: List<PassageLevel>,
   top_level: Int,
 }
   claim @forest.item_count == 2 * @levels.size and 0 <= @top_level <= max_level
@@ -60,7 +62,7 @@ internal fn Clusters.new(network: Network, start: [Fate]) -> Clusters {
     unplaced.push(Unplaced { passage: u32(passage), a: end_a, b: end_b })
   }
 
-  var levels = List<u8>.filled(network.passages.size, 0), top_level = 0
+  var levels = List<PassageLevel>.filled(network.passages.size, 0), top_level = 0
   for level in 1..=max_level {
     if unplaced.is_empty() { break }
     unplaced = place(edit forest, edit levels, unplaced, level)
@@ -74,7 +76,7 @@ internal fn Clusters.new(network: Network, start: [Fate]) -> Clusters {
 // lower that passages start, the less there is for searches to do.
 fn place(
   edit forest: Forest,
-  edit levels: [u8],
+  edit levels: [PassageLevel],
   unplaced: [Unplaced],
   level: Int,
 ) -> List<Unplaced> {
@@ -172,6 +174,7 @@ fn Clusters.search(edit self, from: u32, to: u32, level: Int) -> Outcome {
   while @forest.find_marked(ours, level) is some(end) {
     decreases @forest.marked_count(level)
 
+    spec before = @forest
     ours = @forest.cluster_of(end, below)
     theirs = @forest.cluster_of(end ^ 1, below)
     if theirs == goal { return :met }
@@ -181,14 +184,27 @@ fn Clusters.search(edit self, from: u32, to: u32, level: Int) -> Outcome {
       ours = @forest.cluster_of(ours, below)
     }
 
-    passage = end / 2
-    @levels[passage] = u8(below)
-    mark_ends(edit @forest, passage, level, false)
-    mark_ends(edit @forest, passage, below, true)
+    // Nothing so far has changed an end's marks.
+    prove @forest.only_rearranges(before)
+    @lower(end, level)
   }
 
   @forest.split(ours, level)
   :split_off
+}
+
+// Moves the passage that `end` belongs to down from `level`.
+fn Clusters.lower(edit self, end: u32, level: Int) {
+  proved require 1 <= level <= max_level
+    and end < @forest.item_count
+    and @forest.has_mark(end, level)
+  claim @end_in.size == old @end_in.size and @levels.size == old @levels.size
+  claim @forest.marked_count(level) < (old @forest).marked_count(level)
+
+  passage = end / 2
+  @levels[passage] = u8(level - 1)
+  mark_ends(edit @forest, passage, level, false)
+  mark_ends(edit @forest, passage, level - 1, true)
 }
 
 fn fit_together(forest: Forest, a: u32, b: u32, level: Level) -> Bool {

@@ -4,7 +4,7 @@ part proofs/emptying
 
 import ./front { end_of_time }
 import ./network { Links, Network }
-import ./retreat as retreats { Candidate, Retreat, rehearse }
+import ./retreat as retreats { Candidate, Retreat, foresee, rehearse }
 import ./rules
 import ./supply as supplies { Supply }
 import ./trapping { Fate, State }
@@ -45,21 +45,46 @@ pub fn WithdrawalFate.is_stranded_at(self, time: Int) -> Bool {
 
 internal data Emptying { steps: List<WithdrawalStep>, fates: List<WithdrawalFate> }
 
+// The effort that a rehearsal's order may cost for each passage, before it's given up. That takes
+// about as long as foreseeing the right order. Random lattices need 1 to 4.
+const patience = 16
+
 // `start` has the fates at the end of the filling.
+//
+// A rehearsal lets stranded water empty, so it may free a pocket that really stays sealed, and get
+// the order wrong from there on. It's tried first because it's quick, and usually near enough.
 internal fn withdraw(network: Network, links: Links, start: [Fate]) -> Emptying {
   proved require retreats.can_start(network, links, start)
-  claim withdrawal_rules.starts_from(start, result.fates)
-  claim withdrawal_rules.empties_by_steps(network, result.steps, result.fates)
-  claim withdrawal_rules.always_takes_highest(network, start, result.steps, result.fates)
-  claim withdrawal_rules.has_nothing_to_empty(network, result.fates, result.steps.size)
-  claim withdrawal_rules.strands_just_cut_off_water(network, result.steps, result.fates)
-  claim withdrawal_rules.spares_cut_off_water(network, result.steps, result.fates)
-  claim withdrawal_rules.opens_just_vented_air(network, result.steps, result.fates)
-  claim withdrawal_rules.strands_neighbors_together(network, result.fates)
-  claim withdrawal_rules.frees_neighbors_together(network, start, result.fates)
+  claim result.follows_rules(network, start)
+
+  max_effort = patience * network.passages.size
+  if try_to_withdraw(network, links, start, rehearse(network, links, start), max_effort)
+      is some(emptying) {
+    return emptying
+  }
+
+  try_to_withdraw(network, links, start, foresee(network, links, start), none)
+    else panic("there's no limit on the effort")
+}
+
+// `expected` is a guess at when each space will be dry, and only affects the effort. This gives
+// none if that goes over `max_effort`.
+fn try_to_withdraw(
+  network: Network,
+  links: Links,
+  start: [Fate],
+  take expected: List<Int>,
+  max_effort: Int?,
+) -> Emptying? {
+  proved require retreats.can_start(network, links, start) and expected.size == start.size
+  claim if result is some(emptying) {
+    emptying.follows_rules(network, start)
+  } else {
+    max_effort is not none
+  }
 
   var retreat = Retreat.new(network, links, start)
-  var supply = Supply.new(network, links, retreat.dry_from, rehearse(network, links, start))
+  var supply = Supply.new(network, links, retreat.dry_from, expected)
   var steps = List<WithdrawalStep>()
   loop {
     decreases (retreat.dry_from.count(time => time == end_of_time), retreat.candidates.size)
@@ -81,6 +106,7 @@ internal fn withdraw(network: Network, links: Links, start: [Fate]) -> Emptying 
     retreat.empty(network, links, start, space, steps.size)
     prove retreat.dry_from.with_item_at(space, end_of_time) == dry_before
     supply.cut(proof_only(network), links, retreat.dry_from, space, steps.size)
+    if max_effort is some(most) and supply.effort > most { return none }
   }
 
   fates = List.filled_by(start.size, space => {
@@ -104,4 +130,16 @@ fn fate_of(start: Fate, open_from: Int, fed_until: Int) -> WithdrawalFate {
     :trapped(_) => :stays_trapped
     :open => :stays_open
   }
+}
+
+internal spec fn Emptying.follows_rules(self, network: Network, start: [Fate]) -> Bool {
+  withdrawal_rules.starts_from(start, @fates)
+    and withdrawal_rules.empties_by_steps(network, @steps, @fates)
+    and withdrawal_rules.always_takes_highest(network, start, @steps, @fates)
+    and withdrawal_rules.has_nothing_to_empty(network, @fates, @steps.size)
+    and withdrawal_rules.strands_just_cut_off_water(network, @steps, @fates)
+    and withdrawal_rules.spares_cut_off_water(network, @steps, @fates)
+    and withdrawal_rules.opens_just_vented_air(network, @steps, @fates)
+    and withdrawal_rules.strands_neighbors_together(network, @fates)
+    and withdrawal_rules.frees_neighbors_together(network, start, @fates)
 }

@@ -142,8 +142,9 @@ internal fn Forest.set_mark(edit self, item: u32, mark: Mark, is_on: Bool) {
 // Whether an item in the cluster has the mark.
 internal fn Forest.has_mark(self, cluster: u32, mark: Mark) -> Bool {
   proved require @has(cluster)
+  claim result == includes(@nodes[cluster].marks, mark)
 
-  includes(@nodes[cluster].marks, mark)
+  (@nodes[cluster].marks & (u32(1) << mark)) != 0
 }
 
 // One such item. This doesn't improve the balance, so follow it with a climb from that item.
@@ -221,8 +222,6 @@ fn Forest.marks_below(self, node: u32) -> u32 {
   @nodes[@nodes[node].left].marks | @nodes[@nodes[node].right].marks
 }
 
-fn includes(marks: u32, mark: Mark) -> Bool { (marks & (u32(1) << mark)) != 0 }
-
 fn with_mark(marks: u32, mark: Mark, is_on: Bool) -> u32 {
   claim every other: Mark {
     includes(result, other) == if other == mark { is_on } else { includes(marks, other) }
@@ -232,6 +231,8 @@ fn with_mark(marks: u32, mark: Mark, is_on: Bool) -> u32 {
 }
 
 internal spec fn Forest.has(self, node: Int) -> Bool { 0 <= node < @nodes.size }
+
+spec fn includes(marks: u32, mark: Mark) -> Bool { (marks & (u32(1) << mark)) != 0 }
 
 internal spec fn Forest.marked_count(self, mark: Mark) -> Int {
   @item_marks().count(marks => includes(marks, mark))

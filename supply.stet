@@ -7,7 +7,8 @@
 //
 // Any trees give the right answer, but their shape decides the time. They grow through the water
 // that's expected to last longest, so that little hangs from a space by the time that it empties.
-// If the expected order is right, only water that's really stranded is ever cut off.
+// If the expected order is right, only water that's really stranded is ever cut off. If it's wrong,
+// the same water may be cut off at every step, so the caller should keep an eye on `effort`.
 
 part proofs/supply
 
@@ -24,6 +25,9 @@ internal data Supply {
   sources: List<Int>,
   // A guess at when each space will be dry.
   expected: List<Int>,
+  // How many exits the branches that were cut off have had, in all. With the right order, that's at
+  // most two for each passage.
+  effort: Int = 0,
   // Only for the proof: how many sources lie between each space and its inlet.
   depths: ProofOnly<Depths>,
 }
@@ -97,6 +101,7 @@ internal fn Supply.cut(
 
     space = branch[searched]
     neighbors = exits_of(network, links, space).neighbors
+    @effort = @effort.saturating_add(neighbors.size)
     spec work = branch.size + @fed_until.count(until => until == end_of_time)
     for index, next in neighbors {
       invariant branch.size + @fed_until.count(until => until == end_of_time) == work

@@ -1,5 +1,6 @@
 import invasion { Invasion, Network, Passage, Space, invade, pressure_test }
 import random
+import ../test/patterns { hub_limit, hub_of_pockets }
 import ./model
 import ./shares_model
 import ./withdrawal_model
@@ -309,6 +310,11 @@ test "pressure tests of worn lattices go as the model says" {
     expect_same_test(network, pick_limit(edit rng, network))
     expect_same_as_model(network)
   }
+}
+
+// emptying.tests checks that this withdrawal is given up and begun again.
+test "a pressure test whose rehearsal misleads goes as the model says" {
+  expect_same_test(hub_of_pockets(90), hub_limit)
 }
 
 test "pressure tests whose numbers are at the ends of an Int go as the model says" (seed: Int) {

@@ -1,0 +1,59 @@
+import random
+import ./invasion { Passage, pressure_test }
+import ./test/patterns { drawn_tile, hub_limit, hub_of_pockets, tile_a, tile_b, tiled }
+
+// The foreseen order must be the real one, and cost the least effort that any could. This gives
+// whether the rehearsal's order costs too much.
+fn check_both_orders(network: Network, limit: Int? = none) -> Bool {
+  run = pressure_test(network, limit)
+  (links, start, count) = (network.links(), run.filling.fates, network.passages.size)
+  foreseen = foresee(network, links, start)
+  for space, fate in run.withdrawal.fates {
+    expect foreseen[space] == match fate {
+      :emptied(time) => time
+      :stays_filled | :stranded(_) => end_of_time
+      :stays_trapped | :freed(_) | :stays_open => 0
+    }
+  }
+
+  expected = Emptying { steps: run.withdrawal.steps, fates: run.withdrawal.fates }
+  expect try_to_withdraw(network, links, start, foreseen, 2 * count) == expected
+
+  rehearsed = rehearse(network, links, start)
+  expect try_to_withdraw(network, links, start, rehearsed, none) == expected
+  try_to_withdraw(network, links, start, rehearsed, patience * count) is none
+}
+
+test "a rehearsal that misleads is given up, and the foreseen order gives the same withdrawal" {
+  expect check_both_orders(tiled(tile_a(), 60, 60))
+  expect check_both_orders(tiled(tile_b(), 6, 400))
+  expect check_both_orders(hub_of_pockets(90), hub_limit)
+}
+
+test "a rehearsal that's near enough is kept" {
+  expect not check_both_orders(tiled(tile_b(), 6, 401))
+}
+
+test "the foreseen order is right for any tile" {
+  for seed in 0..300 {
+    var rng = random.new(seed)
+    _ = check_both_orders(tiled(drawn_tile(edit rng), rng.between(2, 20), rng.between(2, 40)))
+  }
+}
+
+test "so it is with more passages and outlets anywhere, and with a limit" {
+  for seed in 0..300 {
+    var rng = random.new(seed), network = tiled(drawn_tile(edit rng), rng.between(1, 20), 20)
+    (count, levels) = (network.spaces.size, rng.between(1, 50))
+    network.gravity = rng.between(-1, 1)
+    for _ in 0..rng.below(count) {
+      b = if rng.chance(0.2) { count / 2 } else { rng.below(count) }
+      network.passages.push(Passage { a: rng.below(count), b, resistance: 0 })
+    }
+
+    for _ in 0..rng.below(9) { network.outlets.push(rng.below(count)) }
+    for edit passage in network.passages { passage.resistance = rng.below(levels) }
+    for edit space in network.spaces { space.release_pressure = rng.below(levels) }
+    _ = check_both_orders(network, if rng.chance(0.5) { rng.below(levels) } else { none })
+  }
+}
