@@ -45,9 +45,9 @@ pub fn WithdrawalFate.is_stranded_at(self, time: Int) -> Bool {
 
 internal data Emptying { steps: List<WithdrawalStep>, fates: List<WithdrawalFate> }
 
-// The effort that a rehearsal's order may cost for each passage, before it's given up. That takes
-// about as long as foreseeing the right order. Random lattices need 1 to 4.
-const patience = 16
+// The effort that a rehearsal's order may cost for each passage, before it's given up. On a square
+// lattice, that takes about as long as foreseeing the right order. Random ones need 10 to 70.
+const patience = 256
 
 // `start` has the fates at the end of the filling.
 //

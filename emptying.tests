@@ -2,8 +2,8 @@ import random
 import ./invasion { Passage, pressure_test }
 import ./test/patterns { drawn_tile, hub_limit, hub_of_pockets, tile_a, tile_b, tiled }
 
-// The foreseen order must be the real one, and cost the least effort that any could. This gives
-// whether the rehearsal's order costs too much.
+// The foreseen order must be the real one, and cut off no space twice. This gives whether
+// the rehearsal's order costs too much.
 fn check_both_orders(network: Network, limit: Int? = none) -> Bool {
   run = pressure_test(network, limit)
   (links, start, count) = (network.links(), run.filling.fates, network.passages.size)
@@ -17,7 +17,8 @@ fn check_both_orders(network: Network, limit: Int? = none) -> Bool {
   }
 
   expected = Emptying { steps: run.withdrawal.steps, fates: run.withdrawal.fates }
-  expect try_to_withdraw(network, links, start, foreseen, 2 * count) == expected
+  once_each = supplies.space_effort * start.size + 2 * count
+  expect try_to_withdraw(network, links, start, foreseen, once_each) == expected
 
   rehearsed = rehearse(network, links, start)
   expect try_to_withdraw(network, links, start, rehearsed, none) == expected
@@ -27,11 +28,12 @@ fn check_both_orders(network: Network, limit: Int? = none) -> Bool {
 test "a rehearsal that misleads is given up, and the foreseen order gives the same withdrawal" {
   expect check_both_orders(tiled(tile_a(), 60, 60))
   expect check_both_orders(tiled(tile_b(), 6, 400))
-  expect check_both_orders(hub_of_pockets(90), hub_limit)
+  expect check_both_orders(hub_of_pockets(3000), hub_limit)
 }
 
 test "a rehearsal that's near enough is kept" {
   expect not check_both_orders(tiled(tile_b(), 6, 401))
+  expect not check_both_orders(hub_of_pockets(90), hub_limit)
 }
 
 test "the foreseen order is right for any tile" {

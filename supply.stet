@@ -19,14 +19,16 @@ import ./withdrawal_rules
 
 const no_source = -1
 
+// Growing a space again takes about as long as looking at this many of its exits.
+internal const space_effort = 60
+
 internal data Supply {
   // When each space is first without a route through water to an inlet, or else `end_of_time`.
   fed_until: List<Int>,
   sources: List<Int>,
   // A guess at when each space will be dry.
   expected: List<Int>,
-  // How many exits the branches that were cut off have had, in all. With the right order, that's at
-  // most two for each passage.
+  // Each time that a space is cut off, this counts `space_effort`, and 1 for each of its exits.
   effort: Int = 0,
   // Only for the proof: how many sources lie between each space and its inlet.
   depths: ProofOnly<Depths>,
@@ -101,7 +103,7 @@ internal fn Supply.cut(
 
     space = branch[searched]
     neighbors = exits_of(network, links, space).neighbors
-    @effort = @effort.saturating_add(neighbors.size)
+    @effort = @effort.saturating_add(space_effort + neighbors.size)
     spec work = branch.size + @fed_until.count(until => until == end_of_time)
     for index, next in neighbors {
       invariant branch.size + @fed_until.count(until => until == end_of_time) == work

@@ -312,7 +312,6 @@ test "pressure tests of worn lattices go as the model says" {
   }
 }
 
-// emptying.tests checks that this withdrawal is given up and begun again.
 test "a pressure test whose rehearsal misleads goes as the model says" {
   expect_same_test(hub_of_pockets(90), hub_limit)
 }
