@@ -2,6 +2,7 @@
 
 import invasion { Network, Passage, PressureTest, Space, pressure_test }
 import random
+import ./patterns { hub_limit, hub_of_pockets }
 
 const count = 1_000_000
 const max_pressure = 1_000_000
@@ -53,6 +54,30 @@ fn ask_at_every_time(run: PressureTest) {
   }
 }
 
+// A separate hub of pockets spoils the rehearsal, so the whole network's order has to be foreseen.
+// No resistance may be above `hub_limit`. `alone` is the network's test with no hub.
+fn time_beside_a_hub(name: Str, take network: Network, alone: PressureTest) {
+  var both = network
+  extra = hub_of_pockets(100_000)
+  both.spaces.extend(extra.spaces)
+  both.passages.extend(extra.passages.map(passage => {
+    Passage { ..passage, a: count + passage.a, b: count + passage.b }
+  }))
+
+  both.inlets.extend(extra.inlets.map(space => count + space))
+  both.outlets.extend(extra.outlets.map(space => count + space))
+
+  start = Clock.monotonic()
+  run = pressure_test(both, hub_limit)
+  elapsed = Clock.monotonic() - start
+  Console.print("{name} beside a hub of pockets in {elapsed}")
+  check(elapsed < 1m, "{name} still takes seconds and not minutes")
+  check(
+    run.withdrawal.steps.filter(step => step.space < count) == alone.withdrawal.steps,
+    "{name} empties as it does alone",
+  )
+}
+
 // The inlets are one face, and the outlets are the opposite one.
 fn lattice(side: Int) -> Network {
   var rng = random.new(1), passages = List<Passage>()
@@ -88,12 +113,16 @@ fn main() {
 
   // The air gets in everywhere, so a poor guess at the order would cut off large branches.
   square.outlets = List.filled_by(count / 31, index => count - 1 - 31 * index)
-  _ = timed("square lattice with scattered outlets", square)
+  scattered = timed("square lattice with scattered outlets", square)
+  for edit passage in square.passages { passage.resistance -= max_pressure }
+  time_beside_a_hub("that lattice", square, scattered)
 
   spaces = List.filled_by(count, space => Space { release_pressure: -space })
   links = List.filled_by(count - 1, a => Passage { a, b: a + 1, resistance: 0 })
-  chain = timed("chain", Network { spaces, passages: links, inlets: [0], outlets: [count - 1] })
+  row = Network { spaces, passages: links, inlets: [0], outlets: [count - 1] }
+  chain = timed("chain", row)
   check(chain.withdrawal.steps.size == count - 1, "the chain empties from its far end")
+  time_beside_a_hub("the chain", row, chain)
 
   // This would take quadratic time if the hub looked for a new route whenever it lost one.
   var spokes = List<Passage>()
@@ -102,6 +131,8 @@ fn main() {
   }
 
   outlets = List.filled_by(count, space => Int(space))
-  hub = timed("hub", Network { spaces, passages: spokes, inlets: [0], outlets })
+  wheel = Network { spaces, passages: spokes, inlets: [0], outlets }
+  hub = timed("hub", wheel)
   check(hub.withdrawal.fates[count - 1] == :stranded(count - 2), "the last spoke strands the hub")
+  time_beside_a_hub("the hub", wheel, hub)
 }
