@@ -30,6 +30,9 @@ None.
 13. A reading on a scale is the filled share at the time that the plain reading is taken from.
 14. A scale below 1, a total volume of 0 or a time that the run or half doesn't have gives no answer,
     in a way that my program can test for. It never gives a crash.
+15. A pressure test of up to a million spaces takes under ten seconds on a square lattice that repeats
+    a small tile, or where one space borders many pockets. Twice the spaces take little more than
+    twice as long.
 
 ## Other rules
 - A filling step that only equals the record pressure continues its burst.

@@ -164,9 +164,24 @@ A test refuses what `invade` refuses, for the same reason. After that, it fails 
 **Its time** on random lattices grows a little faster than n log n: four times the spaces take five
 to six times as long. A test of a million spaces took 1.2 s as a square lattice and 3.6 s as a cubic
 one, which is two to three times what `invade` took on the same machine. A low limit saves only the
-withdrawal's share. The test rehearses the withdrawal to guess its order, and searches again
-wherever stranded water spoils the guess by leaving a pocket sealed. So a network that's built to
-spoil it at every step could take up to n² log n.
+withdrawal's share.
+
+**At worst** it grows as n log² n, where n counts the spaces and the passages. The test rehearses the
+withdrawal to guess its order, and stranded water can spoil that guess by leaving a pocket sealed. If
+that costs too much, the test begins the withdrawal again by a slower way that needs no guess. It can
+happen to ordinary networks, such as a few in a thousand of the lattices that repeat a small tile, and
+you can't tell which beforehand. These all took the slower way:
+
+| Network of about a million spaces | Time |
+|-|-|
+| Square lattices and strips, with a hundred of the hardest tiles that were found | up to 5 s |
+| One space that borders 500,000 pockets | 2 s |
+| A random cubic lattice, beside a space that borders 60,000 pockets | 17 s |
+| 800,000 spaces joined at random by 3 million passages, beside a space that borders 100,000 pockets | 42 s |
+| The same with 10 million passages | 141 s, in 1.7 GB |
+
+So **a network with many passages to each space can still take minutes.** The slower way covers the
+whole network, even if just one part spoils the guess. Without the pockets, that last one takes 16 s.
 
 ## Percentages and other scales
 On a *scale*, the network's total volume, inlets and all, counts as that many parts: 100 for percent,
@@ -291,9 +306,14 @@ first.
 - That the proofs carry over to a program that imports the package. test/import.sh proves six such
   programs, and checks what the examples above print.
 - That networks of a million spaces finish, and that large lattices break through at the known
-  percolation thresholds. The times above were measured, and nothing checks how they grow. A script
-  checks only that pressure tests of a million spaces take under a minute each, and that asking for
+  percolation thresholds.
+- How long anything takes. The times above were measured, and the bounds on how they grow aren't
+  proved. Scripts check that a pressure test takes under ten seconds for each million spaces on two
+  hard tiles, on the slowest of 8,000 that are drawn at random, and where a space borders many pockets.
+  They check that other networks of a million spaces take under a minute each, and that asking for
   the shares at every time of such a run takes under ten seconds.
+- That the slower way predicts a withdrawal's order rightly. A mistake there could only cost time,
+  since the answers are proved whatever order is predicted.
 - The demo, by when and where its water breaks through.
 
 The tests also compare every field, the readings, shares and refusals with a slow, literal model of the
