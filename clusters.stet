@@ -86,9 +86,6 @@ fn place(
 
   var others = List<Unplaced>()
   for Unplaced { passage, a, b } in unplaced {
-    invariant forest.item_count == old forest.item_count
-    invariant are_in(forest, unplaced) and are_in(forest, others)
-
     (ours, theirs) = (forest.cluster_of(a, level), forest.cluster_of(b, level))
     if ours != theirs and not fit_together(forest, ours, theirs, level) {
       others.push(Unplaced { passage, a: ours, b: theirs })

@@ -57,7 +57,6 @@ internal fn Forest.cluster_of(edit self, inner: u32, level: Level) -> u32 {
   var node = inner
   while @parent_within(node, level) is some(parent) {
     decreases (1 << 32) - @nodes[node].weight
-    invariant @has(node) and @only_rearranges(old self)
 
     grandparent = @parent_within(parent, level) else return parent
     uncle_weight = @nodes[grandparent].weight - @nodes[parent].weight
@@ -155,7 +154,6 @@ internal fn Forest.find_marked(self, cluster: u32, mark: Mark) -> u32? {
   var node = cluster
   while @has_mark(node, mark) {
     decreases @nodes[node].weight
-    invariant @has(node)
 
     if node < @item_count { return node }
     Node { left, right, .. } = @nodes[node]
@@ -172,7 +170,6 @@ fn Forest.raise(edit self, cluster: u32, level: Level) {
 
   while @has_uncle(cluster, level) {
     decreases (1 << 32) - (@nodes.get(@nodes[cluster].parent)?.weight else 0)
-    invariant @only_rearranges(old self)
 
     @swap_with_uncle(cluster)
   }

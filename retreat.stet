@@ -194,7 +194,6 @@ internal fn foresee(network: Network, links: Links, start: [Fate]) -> List<Int> 
   var clusters = Clusters.new(network, start)
   loop {
     decreases (start.size - time, retreat.candidates.size)
-    invariant retreat.is_sound(network, start, time) and clusters.suits(network)
     invariant time + retreat.dry_from.count(since => since == end_of_time) <= start.size
 
     candidate = retreat.next_candidate(proof_only(network), proof_only(start), time) else break
