@@ -174,7 +174,7 @@ you can't tell which beforehand. These all took the slower way:
 
 | Network of about a million spaces | Time |
 |-|-|
-| Square lattices and strips, with a hundred of the hardest tiles that were found | up to 5 s |
+| Square lattices and strips, with a hundred of the hardest tiles that were found | up to 5.3 s |
 | One space that borders 500,000 pockets | 2 s |
 | A random cubic lattice, beside a space that borders 60,000 pockets | 17 s |
 | 800,000 spaces joined at random by 3 million passages, beside a space that borders 100,000 pockets | 42 s |
