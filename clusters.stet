@@ -192,9 +192,7 @@ fn Clusters.search(edit self, from: u32, to: u32, level: Int) -> Outcome {
 
 // Moves the passage that `end` belongs to down from `level`.
 fn Clusters.lower(edit self, end: u32, level: Int) {
-  proved require 1 <= level <= max_level
-    and end < @forest.item_count
-    and @forest.has_mark(end, level)
+  proved require 1 <= level <= max_level and @forest.is_marked(end, level)
   claim @end_in.size == old @end_in.size and @levels.size == old @levels.size
   claim @forest.marked_count(level) < (old @forest).marked_count(level)
 
@@ -217,8 +215,8 @@ fn mark_ends(edit forest: Forest, passage: u32, level: forests.Mark, is_on: Bool
   }
 
   claim if not is_on
-      and ((old forest).has_mark(2 * passage, level)
-        or (old forest).has_mark(2 * passage + 1, level)) {
+      and ((old forest).is_marked(2 * passage, level)
+        or (old forest).is_marked(2 * passage + 1, level)) {
     forest.marked_count(level) < (old forest).marked_count(level)
   }
 

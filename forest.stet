@@ -51,7 +51,7 @@ internal fn Forest.weight(self, cluster: u32) -> Int {
 // The cluster at `level` that holds `inner`, which is an item or a cluster that's no higher.
 internal fn Forest.cluster_of(edit self, inner: u32, level: Level) -> u32 {
   proved require @has(inner)
-  claim @has(result) and @parent_within(result, level) is none
+  claim @has(result) and (level < any_level or @nodes[result].parent == no_parent)
   claim @only_rearranges(old self)
 
   var node = inner
@@ -121,8 +121,10 @@ internal fn Forest.split(edit self, cluster: u32, level: Level) {
 internal fn Forest.set_mark(edit self, item: u32, mark: Mark, is_on: Bool) {
   proved require item < @item_count
   claim @item_count == old @item_count and @nodes.size == old @nodes.size
-  claim @item_marks()
-    == (old self).item_marks().with_item_at(item, with_mark((old @nodes)[item].marks, mark, is_on))
+  claim @item_marks() == (old self).item_marks().with_item_at(item, @nodes[item].marks)
+  claim every other: Mark {
+    @is_marked(item, other) == if other == mark { is_on } else { (old self).is_marked(item, other) }
+  }
 
   @nodes[item].marks = with_mark(@nodes[item].marks, mark, is_on)
   spec after = @item_marks()
@@ -149,7 +151,7 @@ internal fn Forest.has_mark(self, cluster: u32, mark: Mark) -> Bool {
 // One such item. This doesn't improve the balance, so follow it with a climb from that item.
 internal fn Forest.find_marked(self, cluster: u32, mark: Mark) -> u32? {
   proved require @has(cluster)
-  claim if result is some(item) { item < @item_count and @has_mark(item, mark) }
+  claim if result is some(item) { @is_marked(item, mark) }
 
   var node = cluster
   while @has_mark(node, mark) {
@@ -177,7 +179,8 @@ fn Forest.raise(edit self, cluster: u32, level: Level) {
 
 // The node goes up a step and its uncle comes down, so only its parent's items change.
 fn Forest.swap_with_uncle(edit self, node: u32) {
-  proved require @has(node) and @has_uncle(node, any_level)
+  proved require @has(node) and @nodes[node].parent != no_parent
+  proved require @nodes[@nodes[node].parent].parent != no_parent
   spec above = old @nodes[@nodes[node].parent].parent
   claim @only_rearranges(old self)
   claim @nodes[node].parent == above and @nodes[above].weight == (old @nodes)[above].weight
@@ -227,9 +230,15 @@ fn with_mark(marks: u32, mark: Mark, is_on: Bool) -> u32 {
   if is_on { marks | (u32(1) << mark) } else { marks & ~(u32(1) << mark) }
 }
 
+// As in network.stet, claims mustn't call compiled code, or importers lose the use of the proofs.
+
 internal spec fn Forest.has(self, node: Int) -> Bool { 0 <= node < @nodes.size }
 
 spec fn includes(marks: u32, mark: Mark) -> Bool { (marks & (u32(1) << mark)) != 0 }
+
+internal spec fn Forest.is_marked(self, item: Int, mark: Mark) -> Bool {
+  0 <= item < @item_count and includes(@nodes[item].marks, mark)
+}
 
 internal spec fn Forest.marked_count(self, mark: Mark) -> Int {
   @item_marks().count(marks => includes(marks, mark))
