@@ -28,7 +28,7 @@ None.
     under `must not panic`.
 11. A pressure test of up to a million spaces takes under ten seconds on a square lattice that repeats
     a small tile, and on the hub of pockets on its own. On these, twice the spaces take little more
-    than twice as long. `tiled` and `hub_of_pockets` in test/patterns.stet build them.
+    than twice as long. `tiled` and `hub_of_pockets` in test/samples.stet build them.
 
 ## Other rules
 - An inlet or an outlet that's listed twice counts once.

@@ -1,5 +1,5 @@
 import random
-import ./samples { sample }
+import ./test/samples { sample }
 
 // Whether each space has a route through water to an inlet, by a search of the whole network.
 fn fed_by_search(network: Network, links: Links, dry_from: [Int]) -> List<Bool> {

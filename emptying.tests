@@ -1,6 +1,6 @@
 import random
 import ./invasion { Passage, pressure_test }
-import ./test/patterns { drawn_tile, hub_limit, hub_of_pockets, tile_a, tile_b, tiled }
+import ./test/samples { drawn_tile, hub_limit, hub_of_pockets, tile_a, tile_b, tiled }
 
 // The foreseen order must be the real one, and cut off no space twice. This gives whether
 // the rehearsal's order costs too much.

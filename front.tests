@@ -1,4 +1,4 @@
-import ./samples { sample }
+import ./test/samples { sample }
 
 fn order(network: Network) -> List<Size> {
   sweep(network, network.links()).steps.map(step => step.to)

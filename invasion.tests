@@ -1,4 +1,4 @@
-import ./samples { sample }
+import ./test/samples { sample }
 
 fn order(run: Invasion) -> List<Size> { run.steps.map(step => step.to) }
 

@@ -1,4 +1,4 @@
-import ./samples { sample }
+import ./test/samples { sample }
 
 fn dry_times(network: Network, fates: [Fate]) -> List<Int> {
   rehearse(network, network.links(), fates)

@@ -1,4 +1,4 @@
-import ./samples { sample }
+import ./test/samples { sample }
 
 // Starts with every space full, and empties those in `order`.
 fn fed_times(network: Network, order: [Size], expected: [Int]) -> List<Int> {

@@ -2,7 +2,7 @@
 
 import invasion { Network, Passage, PressureTest, Space, pressure_test }
 import random
-import ./patterns { hub_limit, hub_of_pockets }
+import ./samples { hub_limit, hub_of_pockets }
 
 const count = 1_000_000
 const max_pressure = 1_000_000

@@ -2,7 +2,7 @@
 
 import invasion { Network, PressureTest, pressure_test }
 import random
-import ./patterns { drawn_tile, hub_limit, hub_of_pockets, summary, tile_a, tile_b, tiled }
+import ./samples { drawn_tile, hub_limit, hub_of_pockets, summary, tile_a, tile_b, tiled }
 
 data Unexpected { what: Text }
 

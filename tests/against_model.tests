@@ -1,6 +1,6 @@
 import invasion { Invasion, Network, Passage, Space, invade, pressure_test }
 import random
-import ../test/patterns { hub_limit, hub_of_pockets }
+import ../test/samples { hub_limit, hub_of_pockets }
 import ./model
 import ./shares_model
 import ./withdrawal_model

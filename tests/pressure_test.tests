@@ -3,11 +3,8 @@
 import invasion {
   Burst, Network, Passage, Pocket, PressureTest, Space, Volumes, invade, pressure_test,
 }
-import ../samples { stone }
-import ../test/patterns { hub_limit, hub_of_pockets, summary, tile_a, tile_b, tiled }
-
-fn side_pocket() -> Network {
-  stone([1, 20, 3, 7], [0, 30, 40, 0], [(0, 1, 50), (1, 2, 80), (1, 3, 10)], outlet: 2)
+import ../test/samples {
+  hub_limit, hub_of_pockets, long_finger, sample, side_pocket, summary, tile_a, tile_b, tiled,
 }
 
 test "with no limit, the filling is a plain invasion" {
@@ -32,9 +29,14 @@ test "nothing happens below the first step's pressure" {
 }
 
 test "a withdrawal pressure that's out of range is refused at any limit, but only by a test" {
-  var network = stone([1, 1], [0, Int.max_value()], [(0, 1, 5)], outlet: 1)
-  network.gravity = 1
-  network.spaces[1].height = 1
+  var network = sample(
+    2,
+    [(0, 1, 5)],
+    outlets: [1],
+    releases: [0, Int.max_value()],
+    heights: [0, 1],
+    gravity: 1,
+  )
   expect pressure_test(network) fails :withdrawal_overflow(1)
   expect pressure_test(network, limit: 0) fails :withdrawal_overflow(1)
   expect invade(network).steps.map(step => (step.to, step.pressure)) == [(1, 6)]
@@ -75,12 +77,6 @@ test "the withdrawal begins wherever the limit stopped the filling" {
   expect emptied(pressure_test(side_pocket(), limit: 49)) == []
 }
 
-// A row of four spaces, where the air can get at the second and the last.
-fn long_finger(releases: [Int] = [0, 8, 5, 5, 0]) -> Network {
-  passages = [(0, 1, 10), (1, 2, 20), (2, 3, 30), (1, 4, 99), (3, 4, 99)]
-  stone([1, 2, 4, 8, 16], releases, passages, outlet: 4)
-}
-
 test "water that's cut off from the inlet is stranded, and never empties" {
   run = pressure_test(long_finger(), limit: 30)
   expect run.filling.steps.map(step => step.to) == [1, 2, 3]
@@ -92,7 +88,7 @@ test "water that's cut off from the inlet is stranded, and never empties" {
 }
 
 test "of equal pressures, the space that was filled last empties first" {
-  run = pressure_test(long_finger([0, 0, 0, 0, 0]), limit: 30)
+  run = pressure_test(long_finger(releases: [0, 0, 0, 0, 0]), limit: 30)
   expect emptied(run) == [(3, 0), (2, 0), (1, 0)]
   expect run.withdrawal.bursts == [Burst { start: 0, end: 3, pressure: 0, volume: 14 }]
 }
@@ -110,7 +106,8 @@ test "water can leave by a passage that it never took" {
 // Space 4 is trapped between spaces 2 and 3, and the air can only get to it through space 2.
 fn guarded_pocket(release_of_2: Int) -> Network {
   passages = [(0, 1, 10), (1, 2, 20), (0, 3, 15), (2, 4, 99), (3, 4, 99), (1, 5, 99), (2, 5, 99)]
-  stone([1, 2, 4, 8, 16, 32], [0, 9, release_of_2, 7, 0, 0], passages, outlet: 5)
+  releases = [0, 9, release_of_2, 7, 0, 0]
+  sample(6, passages, outlets: [5], volumes: [1, 2, 4, 8, 16, 32], releases: releases)
 }
 
 test "a pocket behind stranded water is never freed, so the water around it stays" {
@@ -132,7 +129,8 @@ test "a pocket that's freed lets the air at the water around it" {
 
 test "a burst on the way down lasts until a step's pressure is lower than its first's" {
   passages = [(0, 1, 10), (1, 2, 30), (2, 3, 20), (3, 4, 90)]
-  run = pressure_test(stone([1, 2, 4, 8, 16], [0, 8, 5, 5, 0], passages, outlet: 4), limit: 30)
+  network = sample(5, passages, outlets: [4], volumes: [1, 2, 4, 8, 16], releases: [0, 8, 5, 5, 0])
+  run = pressure_test(network, limit: 30)
   expect emptied(run) == [(3, 5), (2, 5), (1, 8)]
   expect run.withdrawal.bursts == [Burst { start: 0, end: 3, pressure: 5, volume: 14 }]
   expect run.withdrawal.curve.map(point => (point.filled, point.pressure, point.lowest))
@@ -142,10 +140,15 @@ test "a burst on the way down lasts until a step's pressure is lower than its fi
 
 test "gravity counts on the way down too" {
   passages = [(0, 1, 30), (0, 2, 10), (1, 3, 99), (2, 3, 99)]
-  var network = stone([1, 2, 4, 8], [0, 15, 0, 0], passages, outlet: 3)
-  network.gravity = 10
-  network.spaces[1].height = -1
-  network.spaces[2].height = 2
+  network = sample(
+    4,
+    passages,
+    outlets: [3],
+    volumes: [1, 2, 4, 8],
+    releases: [0, 15, 0, 0],
+    heights: [0, -1, 2, 0],
+    gravity: 10,
+  )
   run = pressure_test(network, limit: 50)
   expect run.filling.steps.map(step => (step.to, step.pressure)) == [(1, 20), (2, 30)]
   expect emptied(run) == [(2, 20), (1, 5)]
@@ -153,10 +156,8 @@ test "gravity counts on the way down too" {
 
 test "one step can strand several bodies of water, which come in the order of their lowest spaces" {
   passages = [(0, 1, 1), (1, 4, 1), (4, 2, 1), (1, 3, 1), (1, 5, 9), (2, 5, 9), (3, 5, 9)]
-  run = pressure_test(
-    stone([1, 2, 4, 8, 16, 32], [0, 1, 0, 0, 0, 0], passages, outlet: 5),
-    limit: 1,
-  )
+  network = sample(6, passages, outlets: [5], volumes: [1, 2, 4, 8, 16, 32], releases: [0, 1])
+  run = pressure_test(network, limit: 1)
   expect run.withdrawal.stranded
     == [Pocket { time: 1, spaces: [2, 4], volume: 20 }, Pocket { time: 1, spaces: [3], volume: 8 }]
 }

@@ -1,14 +1,15 @@
 // Shares that were worked out by hand.
 
 import invasion { Invasion, Network, Shares, Volumes, Withdrawal, invade, pressure_test }
-import ../samples { stone }
+import ../test/samples { long_finger, sample, side_pocket }
 
-fn side_pocket(volumes: [Int] = [2, 20, 8, 10]) -> Network {
-  stone(volumes, [0, 30, 40, 0], [(0, 1, 50), (1, 2, 80), (1, 3, 10)], outlet: 2)
-}
+// With a total of 40, each share in these tests is exact.
+const round_volumes = [2, 20, 8, 10]
 
 // Space 1 is trapped from the start, and space 2 fills.
-fn fork(volumes: [Int]) -> Network { stone(volumes, [0, 0, 0], [(0, 1, 5), (0, 2, 5)], outlet: 2) }
+fn fork(volumes: [Int]) -> Network {
+  sample(3, [(0, 1, 5), (0, 2, 5)], outlets: [2], volumes: volumes)
+}
 
 // The filled, trapped and open shares at each time that has any.
 fn shares_up(run: Invasion, scale: Int) -> List<(Int, Int, Int)> {
@@ -26,26 +27,20 @@ fn shares_down(half: Withdrawal, scale: Int) -> List<(Int, Int, Int, Int)> {
 
 test "an invasion and a test's filling can be read in percent" {
   percent = [(5, 0, 95), (55, 25, 20), (75, 25, 0)]
-  expect shares_up(invade(side_pocket()), 100) == percent
-  expect shares_up(pressure_test(side_pocket()).filling, 100) == percent
+  expect shares_up(invade(side_pocket(round_volumes)), 100) == percent
+  expect shares_up(pressure_test(side_pocket(round_volumes)).filling, 100) == percent
 }
 
 test "a withdrawal can be read in parts per thousand" {
-  run = pressure_test(side_pocket())
+  run = pressure_test(side_pocket(round_volumes))
   expect shares_down(run.withdrawal, 1000)
     == [(750, 250, 0, 0), (550, 250, 200, 0), (50, 0, 950, 0)]
 }
 
 test "the readings can be on a scale, going up and going down" {
-  run = pressure_test(side_pocket())
+  run = pressure_test(side_pocket(round_volumes))
   expect [49, 50, 80].map(pressure => run.share_going_up(pressure, 1000)) == [50, 550, 750]
   expect [41, 40, 30].map(pressure => run.share_going_down(pressure, 1000)) == [750, 550, 50]
-}
-
-// With a limit of 30, spaces 1 to 3 fill. Then space 1 empties, and strands the other two.
-fn long_finger(volumes: [Int] = [1, 2, 4, 8, 16]) -> Network {
-  passages = [(0, 1, 10), (1, 2, 20), (2, 3, 30), (1, 4, 99), (3, 4, 99)]
-  stone(volumes, [0, 8, 5, 5, 0], passages, outlet: 4)
 }
 
 test "the stranded share is a share of the whole network" {
@@ -55,7 +50,7 @@ test "the stranded share is a share of the whole network" {
 }
 
 test "a stranded share's half is rounded up" {
-  run = pressure_test(long_finger([0, 75, 100, 25, 800]), limit: 30)
+  run = pressure_test(long_finger(volumes: [0, 75, 100, 25, 800]), limit: 30)
   expect shares_down(run.withdrawal, 100) == [(20, 0, 80, 0), (13, 0, 87, 13)]
 }
 
@@ -75,7 +70,7 @@ test "the trapped share stays still while the trapped volume does" {
 
 test "the volumes and the scale can be as large as an Int allows" {
   (inlet, outlet) = (3_000_000_000_000_000_000, 6_000_000_000_000_000_000)
-  run = invade(stone([inlet, outlet], [0, 0], [(0, 1, 5)], outlet: 1))
+  run = invade(sample(2, [(0, 1, 5)], outlets: [1], volumes: [inlet, outlet]))
   expect run.shares_at(0, 1_000_000) == Shares { filled: 333_333, trapped: 0, open: 666_667 }
   expect run.shares_at(0, inlet + outlet) == Shares { filled: inlet, trapped: 0, open: outlet }
   expect run.shares_at(1, Int.max_value())
@@ -84,16 +79,16 @@ test "the volumes and the scale can be as large as an Int allows" {
 
 test "there's no answer on a scale below 1" {
   scale = each(0, -100, Int.min_value())
-  expect shares_up(invade(side_pocket()), scale) == []
-  run = pressure_test(side_pocket())
+  expect shares_up(invade(side_pocket(round_volumes)), scale) == []
+  run = pressure_test(side_pocket(round_volumes))
   expect shares_up(run.filling, scale) == [] and shares_down(run.withdrawal, scale) == []
   expect run.share_going_up(50, scale) is none and run.share_going_down(40, scale) is none
 }
 
 test "there's no answer at a time that the run doesn't have" {
   time = each(-1, 3, Int.min_value(), Int.max_value())
-  expect invade(side_pocket()).shares_at(time, 100) is none
-  run = pressure_test(side_pocket())
+  expect invade(side_pocket(round_volumes)).shares_at(time, 100) is none
+  run = pressure_test(side_pocket(round_volumes))
   expect run.filling.shares_at(time, 100) is none and run.withdrawal.shares_at(time, 100) is none
 }
 
@@ -115,13 +110,13 @@ test "a network with no volume is invaded, but has no answer on any scale" {
 
 test "a run that was edited has no shares for volumes that no network could have" {
   (filled, trapped, open) = each((-1, 2, 2), (2, -1, 2), (2, 2, -1), (Int.max_value(), 0, 1))
-  var run = invade(side_pocket())
+  var run = invade(side_pocket(round_volumes))
   run.volumes[0] = Volumes { filled, trapped, open }
   expect run.shares_at(0, 100) is none
 }
 
 test "a withdrawal that was edited has no shares if the stranded volume isn't a part of the filled" {
-  var half = copy pressure_test(side_pocket()).withdrawal
+  var half = copy pressure_test(side_pocket(round_volumes)).withdrawal
   half.volumes[0].stranded = each(-1, 31, Int.max_value())
   expect half.shares_at(0, Int.max_value()) is none
 }

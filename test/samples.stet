@@ -1,7 +1,48 @@
-// Builds networks that repeat a pattern, for the scripts here and for the tests.
+// Builds the networks that the tests and the scripts share.
 
 import invasion { Network, Passage, PressureTest, Space }
 import random
+
+// Each passage is its two ends and its resistance. A space that `volumes` leaves out has a volume
+// of 1, and one that `releases` or `heights` leaves out has 0.
+pub fn sample(
+  space_count: Size,
+  passages: [(Int, Int, Int)],
+  inlets: [Int] = [0],
+  outlets: [Int] = [],
+  volumes: [Int] = [],
+  releases: [Int] = [],
+  heights: [Int] = [],
+  gravity: Int = 0,
+) -> Network {
+  Network {
+    spaces: List.filled_by(space_count, space => Space {
+      volume: volumes.get(space) else 1,
+      height: heights.get(space) else 0,
+      release_pressure: releases.get(space) else 0,
+    }),
+    passages: passages.map(((a, b, resistance)) => Passage { a, b, resistance }),
+    inlets,
+    outlets,
+    gravity,
+  }
+}
+
+// The water goes from space 0 through space 1 to the outlet, and traps space 3 on the way.
+pub fn side_pocket(volumes: [Int] = [1, 20, 3, 7]) -> Network {
+  passages = [(0, 1, 50), (1, 2, 80), (1, 3, 10)]
+  sample(4, passages, outlets: [2], volumes: volumes, releases: [0, 30, 40, 0])
+}
+
+// A row of four spaces, where the air can get at the second and the last. With a limit of 30, the
+// row fills. With the usual releases, space 1 then empties, and strands the other two.
+pub fn long_finger(
+  volumes: [Int] = [1, 2, 4, 8, 16],
+  releases: [Int] = [0, 8, 5, 5, 0],
+) -> Network {
+  passages = [(0, 1, 10), (1, 2, 20), (2, 3, 30), (1, 4, 99), (3, 4, 99)]
+  sample(5, passages, outlets: [4], volumes: volumes, releases: releases)
+}
 
 // A space's release pressure, and the resistances of the passages to its right and below it.
 pub data Cell { right: Int, below: Int, release: Int }
