@@ -29,14 +29,9 @@ test "nothing happens below the first step's pressure" {
 }
 
 test "a withdrawal pressure that's out of range is refused at any limit, but only by a test" {
-  var network = sample(
-    2,
-    [(0, 1, 5)],
-    outlets: [1],
-    releases: [0, Int.max_value()],
-    heights: [0, 1],
-    gravity: 1,
-  )
+  releases = [0, Int.max_value()]
+  var network =
+    sample(2, [(0, 1, 5)], outlets: [1], releases: releases, heights: [0, 1], gravity: 1)
   expect pressure_test(network) fails :withdrawal_overflow(1)
   expect pressure_test(network, limit: 0) fails :withdrawal_overflow(1)
   expect invade(network).steps.map(step => (step.to, step.pressure)) == [(1, 6)]
@@ -46,6 +41,21 @@ test "a withdrawal pressure that's out of range is refused at any limit, but onl
   expect pressure_test(network) fails :unknown_outlet(2)
 }
 
+test "an inlet's withdrawal pressure has to fit too, although it never empties" {
+  releases = [Int.max_value(), 0]
+  network = sample(2, [(0, 1, 5)], outlets: [1], releases: releases, heights: [1, 0], gravity: 1)
+  expect pressure_test(network) fails :withdrawal_overflow(0)
+  _ = pressure_test(network) catch reason {
+    expect "{reason}" == "the pressure to empty space 0 doesn't fit in an Int"
+  }
+}
+
+// The space and the pressure of each filling step.
+fn filled(run: PressureTest) -> List<(Size, Int)> {
+  run.filling.steps.map(step => (step.to, step.pressure))
+}
+
+// The same for each withdrawal step.
 fn emptied(run: PressureTest) -> List<(Size, Int)> {
   run.withdrawal.steps.map(step => (step.space, step.pressure))
 }
@@ -150,7 +160,7 @@ test "gravity counts on the way down too" {
     gravity: 10,
   )
   run = pressure_test(network, limit: 50)
-  expect run.filling.steps.map(step => (step.to, step.pressure)) == [(1, 20), (2, 30)]
+  expect filled(run) == [(1, 20), (2, 30)]
   expect emptied(run) == [(2, 20), (1, 5)]
 }
 
@@ -160,6 +170,69 @@ test "one step can strand several bodies of water, which come in the order of th
   run = pressure_test(network, limit: 1)
   expect run.withdrawal.stranded
     == [Pocket { time: 1, spaces: [2, 4], volume: 20 }, Pocket { time: 1, spaces: [3], volume: 8 }]
+}
+
+test "a space can empty at a pressure that's above the limit" {
+  passages = [(0, 1, 5), (1, 2, 99)]
+  network = sample(3, passages, outlets: [2], volumes: [1, 2, 4], releases: [0, 70, 0])
+  run = pressure_test(network, limit: 5)
+  expect filled(run) == [(1, 5)] and emptied(run) == [(1, 70)]
+  expect run.filled_going_down(71) == 3 and run.filled_going_down(70) == 1
+}
+
+test "a stranded outlet lets no air in" {
+  passages = [(0, 1, 1), (1, 2, 2), (2, 3, 3)]
+  network = sample(4, passages, outlets: [1, 2], volumes: [1, 2, 4, 8], releases: [0, 9, 5, 0])
+  run = pressure_test(network)
+  expect run.filling.fates == [:filled(0), :filled(1), :filled(2), :trapped(2)]
+  expect emptied(run) == [(1, 9)]
+  expect run.withdrawal.fates == [:stays_filled, :emptied(1), :stranded(1), :stays_trapped]
+  expect run.withdrawal.freed_at == [none]
+  expect volumes_down(run).last() == (5, 8, 2, 4)
+}
+
+test "with no outlets, all the air is one pocket that's never freed" {
+  network = sample(3, [(0, 1, 1), (1, 2, 2)], outlets: [], volumes: [1, 2, 4], releases: [0, 9, 5])
+  run = pressure_test(network)
+  expect filled(run) == [] and emptied(run) == []
+  expect run.filling.pockets == [Pocket { time: 0, spaces: [1, 2], volume: 6 }]
+  expect run.withdrawal.freed_at == [none]
+  pressure = each(-5, 0, 100)
+  expect run.filled_going_up(pressure) == 1 and run.filled_going_down(pressure) == 1
+}
+
+test "a network with no spaces is accepted, and nothing happens in it" {
+  run = pressure_test(sample(0, [], inlets: []))
+  expect filled(run) == [] and emptied(run) == []
+  expect run.filling.volumes == [Volumes { filled: 0, trapped: 0, open: 0 }]
+  expect volumes_down(run) == [(0, 0, 0, 0)]
+  expect run.filling.breakthrough is none
+  expect run.filled_going_up(0) == 0 and run.filled_going_down(0) == 0
+}
+
+test "a burst can have no volume, going up or going down" {
+  passages = [(0, 1, 1), (1, 2, 2), (2, 3, 99)]
+  network = sample(4, passages, outlets: [3], volumes: [1, 2, 0, 4], releases: [0, 3, 7, 0])
+  run = pressure_test(network, limit: 2)
+  expect run.filling.bursts.map(burst => (burst.volume, burst.pressure)) == [(2, 1), (0, 2)]
+  expect run.withdrawal.bursts.map(burst => (burst.volume, burst.pressure)) == [(0, 7), (2, 3)]
+  expect run.filled_going_down(4) == 3 and run.filled_going_down(3) == 1
+}
+
+test "a fluid that floats can be tested to a negative limit" {
+  network = sample(
+    4,
+    [(0, 1, 4), (0, 2, 9), (1, 3, 0), (2, 3, 0)],
+    outlets: [3],
+    volumes: [1, 2, 4, 8],
+    releases: [0, 1, 2, 0],
+    heights: [0, 1, 3, 0],
+    gravity: -10,
+  )
+  run = pressure_test(network, limit: -6)
+  expect filled(run) == [(2, -21), (1, -6)] and emptied(run) == [(1, -9), (2, -28)]
+  expect [-22, -21, -6].map(pressure => run.filled_going_up(pressure)) == [1, 5, 7]
+  expect [-8, -9, -28].map(pressure => run.filled_going_down(pressure)) == [7, 5, 1]
 }
 
 test "lattices that repeat a tile strand many bodies of water" {
