@@ -1,6 +1,6 @@
 // Builds the networks that the tests and the scripts share.
 
-import invasion { Network, Passage, PressureTest, Space }
+import invasion { Network, Passage, Space }
 import random
 
 // Each passage is its two ends and its resistance. A space that `volumes` leaves out has a volume
@@ -42,6 +42,31 @@ pub fn long_finger(
 ) -> Network {
   passages = [(0, 1, 10), (1, 2, 20), (2, 3, 30), (1, 4, 99), (3, 4, 99)]
   sample(5, passages, outlets: [4], volumes: volumes, releases: releases)
+}
+
+// A random lattice's resistances and release pressures are all below this.
+pub const max_pressure = 1_000_000
+
+// A square or cubic lattice. The inlets are one face, and the outlets are the opposite one.
+pub fn random_lattice(side: Int, dimensions: Size) -> Network {
+  count = side.pow(dimensions)
+  var rng = random.new(1), passages = List<Passage>()
+  for a in 0..count {
+    for axis in 0..dimensions {
+      stride = side.pow(axis)
+      if a / stride % side < side - 1 {
+        passages.push(Passage { a, b: a + stride, resistance: rng.below(max_pressure) })
+      }
+    }
+  }
+
+  face = List.filled_by(count / side, space => Int(space))
+  Network {
+    spaces: List.filled_by(count, _ => Space { release_pressure: rng.below(max_pressure) }),
+    passages,
+    outlets: face.map(space => count - 1 - space),
+    inlets: face,
+  }
 }
 
 // A space's release pressure, and the resistances of the passages to its right and below it.
@@ -107,6 +132,14 @@ pub fn tiled(tile: Tile, width: Size, depth: Size) -> Network {
   Network { spaces, passages, inlets, outlets, gravity: tile.gravity }
 }
 
+// A strip or a sheet of about `count` spaces. Its last rows are the same at any size, since tiles
+// repeat every 12 rows.
+pub fn drawn_lattice(seed: Int, count: Size) -> Network {
+  var rng = random.new(seed)
+  width = if seed % 4 == 0 { count.isqrt() } else { rng.between(2, 12) }
+  tiled(drawn_tile(edit rng), width, (count / width).round_down(12) + rng.below(12))
+}
+
 pub const hub_limit = 50
 
 // At `hub_limit`, space 3 borders `count` pockets, and it's stranded before it can free them. Each
@@ -127,10 +160,16 @@ pub fn hub_of_pockets(count: Size) -> Network {
   Network { spaces, passages, inlets: [0], outlets: [1] }
 }
 
-// The steps of both halves, and the volumes and bodies of water at the end.
-pub fn summary(run: PressureTest) -> Text {
-  down = run.withdrawal
-  last = down.volumes[down.steps.size]
-  "{run.filling.steps.size} up, {down.steps.size} down: {last.filled} filled, "
-    + "{last.trapped} trapped, {last.open} open, {last.stranded} stranded in {down.stranded.size}"
+// Both networks as one, with no passage between them. The first one's spaces keep their numbers.
+pub fn side_by_side(take first: Network, second: Network) -> Network {
+  var both = first
+  offset = both.spaces.size
+  both.spaces.extend(second.spaces)
+  both.passages.extend(second.passages.map(passage => {
+    Passage { ..passage, a: offset + passage.a, b: offset + passage.b }
+  }))
+
+  both.inlets.extend(second.inlets.map(space => offset + space))
+  both.outlets.extend(second.outlets.map(space => offset + space))
+  both
 }

@@ -3,8 +3,9 @@
 import invasion {
   Burst, Network, Passage, Pocket, PressureTest, Space, Volumes, invade, pressure_test,
 }
+import ../test/checks { summary }
 import ../test/samples {
-  hub_limit, hub_of_pockets, long_finger, sample, side_pocket, summary, tile_a, tile_b, tiled,
+  hub_limit, hub_of_pockets, long_finger, sample, side_pocket, tile_a, tile_b, tiled,
 }
 
 test "with no limit, the filling is a plain invasion" {
