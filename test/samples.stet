@@ -173,3 +173,101 @@ pub fn side_by_side(take first: Network, second: Network) -> Network {
   both.outlets.extend(second.outlets.map(space => offset + space))
   both
 }
+
+// A square lattice with some passages missing and a few shortcuts, which has long runs and many
+// pockets, as the small networks don't.
+pub fn worn_lattice(seed: Int) -> Network {
+  var rng = random.new(seed), passages = List<Passage>()
+  width = rng.between(2, 9)
+  count = width * rng.between(2, 9)
+  levels = rng.between(1, 50)
+  for a in 0..count {
+    var neighbors = List<Int>()
+    if (a + 1) % width != 0 { neighbors.push(a + 1) }
+    if a + width < count { neighbors.push(a + width) }
+    if rng.chance(0.05) { neighbors.push(rng.below(count)) }
+    for b in neighbors {
+      if rng.chance(0.85) {
+        passages.push(Passage { a, b, resistance: rng.below(levels) })
+      }
+    }
+  }
+
+  rng.shuffle(edit passages)
+  Network {
+    spaces: List.filled_by(count, space => Space { volume: rng.below(9), height: space / width }),
+    passages,
+    inlets: List.filled_by(rng.between(1, 3), _ => rng.below(width)),
+    outlets: List.filled_by(rng.between(1, 6), _ => count - 1 - rng.below(2 * width)),
+    gravity: rng.between(-3, 3),
+  }
+}
+
+pub const least = Int.min_value()
+pub const greatest = Int.max_value()
+pub const small = [-2, -1, 0, 1, 2]
+
+pub const huge = [
+  least,
+  least + 1,
+  least / 2,
+  greatest / 2,
+  greatest / 2 + 1,
+  greatest - 1,
+  greatest,
+]
+
+// The square of 3_037_000_499 is the largest that fits in an Int.
+const roots = [-3_037_000_500, -3_037_000_499, 3_037_000_499, 3_037_000_500]
+
+fn pick(edit rng: random.Rng, choices: [Int]) -> Int { choices[rng.below(choices.size)] }
+
+// What gravity adds to a space's pressures.
+fn weight(network: Network, space: Int) -> i128 {
+  i128(network.gravity) * i128(network.spaces[space].height)
+}
+
+// A worn lattice whose numbers are as large as a valid network's can be. Numbers that were drawn
+// separately would nearly always be refused.
+pub fn extreme_lattice(seed: Int) -> Network {
+  var rng = random.new(seed), network = worn_lattice(seed)
+  (gravities, heights) = match rng.below(3) {
+    0 => (huge[..], small[..])
+    1 => (small[..], huge[..])
+    else => (roots[..], roots[..])
+  }
+
+  // Most spaces are level, since few passages could join heights that are so far apart.
+  network.gravity = pick(edit rng, gravities)
+  level = pick(edit rng, heights)
+  var spare_volume = greatest
+  for edit space in network.spaces {
+    space.height = if rng.chance(0.7) { level } else { pick(edit rng, heights) }
+    space.volume = spare_volume / pick(edit rng, [2, 9, 100, 1 << 32, greatest])
+    spare_volume -= space.volume
+  }
+
+  network.spaces[rng.below(network.spaces.size)].volume += spare_volume
+
+  var passages = List<Passage>()
+  for passage in network.passages {
+    // These resistances fit in an Int, and so do their pressures in both directions.
+    (a, b) = (weight(network, passage.a), weight(network, passage.b))
+    low = Int.of(least - min(min(a, b), 0)) else continue
+    high = Int.of(greatest - max(max(a, b), 0)) else continue
+    if low > high { continue }
+    slack = min(i128(high) - low, rng.below(3))
+    resistance = Int(if rng.chance(0.5) { low + slack } else { high - slack })
+    passages.push(Passage { ..passage, resistance })
+  }
+
+  Network { ..network, passages }
+}
+
+// Gives each space a release pressure that takes it as near to an end of an Int as it can go.
+pub fn draw_extreme_releases(edit rng: random.Rng, edit network: Network) {
+  for space in 0..network.spaces.size {
+    wanted = pick(edit rng, huge) - weight(network, space)
+    network.spaces[space].release_pressure = Int(min(max(wanted, least), greatest))
+  }
+}
