@@ -11,8 +11,8 @@
 // Its answers are only tested. They decide how long a withdrawal takes, and never how it goes.
 
 import ./forest as forests { Forest, Level }
-import ./front { end_of_time }
 import ./network { Exits, Links, Network, Passage, exits_of }
+import ./timeline { end_of_time }
 import ./trapping { Fate }
 
 // A cluster at this level has room for any network.

@@ -2,11 +2,11 @@
 
 part proofs/emptying
 
-import ./front { end_of_time }
 import ./network { Links, Network }
 import ./retreat as retreats { Candidate, Retreat, foresee, rehearse }
 import ./rules
 import ./supply as supplies { Supply }
+import ./timeline { end_of_time }
 import ./trapping { Fate, State }
 import ./withdrawal_rules
 

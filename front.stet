@@ -5,13 +5,11 @@
 // real order is this one without them.
 
 import ./network { Exits, Links, Network, exits_of, greatest_int }
+import ./timeline { end_of_time }
 
 // The water crosses `passage` from the filled space `from`, and fills the space `to`. `pressure` is
 // the passage's resistance, plus gravity times the height of `to`.
 pub data Step { passage: Size, from: Size, to: Size, pressure: Int }
-
-// Stands for a time that doesn't come, and is later than any that does.
-internal const end_of_time = Int.max_value()
 
 // `wet_at` has the number of steps after which each space holds water, or else `end_of_time`.
 internal data Sweep { steps: List<Step>, wet_at: List<Int> }

@@ -6,9 +6,9 @@ part proofs/retreat
 
 import ./clusters { Clusters }
 import ./emptying { WithdrawalFate }
-import ./front { end_of_time }
 import ./network { Exits, Links, Network, Route, exits_of }
 import ./rules
+import ./timeline { end_of_time }
 import ./trapping { Fate }
 import ./withdrawal_rules
 

@@ -13,8 +13,8 @@
 part proofs/supply
 
 import ./emptying { WithdrawalFate }
-import ./front { end_of_time }
 import ./network { Exits, Links, Network, Route, exits_of }
+import ./timeline { end_of_time }
 import ./withdrawal_rules
 
 const no_source = -1

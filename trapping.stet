@@ -6,9 +6,10 @@
 
 part proofs/trapping
 
-import ./front { Step, Sweep, end_of_time, is_finished, is_record, takes_easiest }
+import ./front { Step, Sweep, is_finished, is_record, takes_easiest }
 import ./network { Exits, Links, Network, Route, exits_of }
 import ./rules
+import ./timeline { end_of_time }
 
 // An open space holds air that can still reach an outlet.
 pub type State = filled | trapped | open
