@@ -8,7 +8,8 @@
 // When a passage is cut, a search from each of its ends looks for another way between them. It
 // lowers each passage that it follows, and since none ever rises, that pays for the search.
 //
-// Its answers are only tested. They decide how long a withdrawal takes, and never how it goes.
+// Its answers are only tested. forecast.stet uses them to foresee a withdrawal's order, so they
+// decide how long it takes, and never how it goes.
 
 import ./forest as forests { Forest, Level }
 import ./network { Exits, Links, Network, Passage, exits_of }

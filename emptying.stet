@@ -2,8 +2,9 @@
 
 part proofs/emptying
 
+import ./forecast { budget, foresee, rehearse }
 import ./network { Links, Network }
-import ./retreat as retreats { Candidate, Retreat, foresee, rehearse }
+import ./retreat as retreats { Candidate, Retreat }
 import ./rules
 import ./supply as supplies { Supply }
 import ./timeline { end_of_time }
@@ -45,26 +46,18 @@ pub fn WithdrawalFate.is_stranded_at(self, time: Int) -> Bool {
 
 internal data Emptying { steps: List<WithdrawalStep>, fates: List<WithdrawalFate> }
 
-// The effort that a rehearsal's order may cost for each passage, before it's given up. On a square
-// lattice, that takes about as long as foreseeing the right order. Random ones need 10 to 70.
-const patience = 256
-
-// `start` has the fates at the end of the filling.
-//
-// A rehearsal lets stranded water empty, so it may free a pocket that really stays sealed, and get
-// the order wrong from there on. It's tried first because it's quick, and usually near enough.
+// `start` has the fates at the end of the filling. forecast.stet explains the two tries.
 internal fn withdraw(network: Network, links: Links, start: [Fate]) -> Emptying {
   proved require retreats.can_start(network, links, start)
   claim result.follows_rules(network, start)
 
-  max_effort = patience * network.passages.size
-  if try_to_withdraw(network, links, start, rehearse(network, links, start), max_effort)
-      is some(emptying) {
+  rehearsed = rehearse(network, links, start)
+  if try_to_withdraw(network, links, start, rehearsed, budget(network)) is some(emptying) {
     return emptying
   }
 
-  try_to_withdraw(network, links, start, foresee(network, links, start), none)
-    else panic("there's no limit on the effort")
+  // With no budget, a try is never given up.
+  try_to_withdraw(network, links, start, foresee(network, links, start), none) else never
 }
 
 // `expected` is a guess at when each space will be dry, and only affects the effort. This gives

@@ -17,12 +17,12 @@ fn check_both_orders(network: Network, limit: Int? = none) -> Bool {
   }
 
   expected = Emptying { steps: run.withdrawal.steps, fates: run.withdrawal.fates }
-  once_each = supplies.space_effort * start.size + 2 * count
+  once_each = forecast.regrowth_effort(0) * start.size + 2 * count
   expect try_to_withdraw(network, links, start, foreseen, once_each) == expected
 
   rehearsed = rehearse(network, links, start)
   expect try_to_withdraw(network, links, start, rehearsed, none) == expected
-  try_to_withdraw(network, links, start, rehearsed, patience * count) is none
+  try_to_withdraw(network, links, start, rehearsed, budget(network)) is none
 }
 
 test "a rehearsal that misleads is given up, and the foreseen order gives the same withdrawal" {

@@ -1,10 +1,10 @@
 // Lets the air back in, and queues the water that it reaches in the order that it would empty.
 //
-// A retreat doesn't know whether that water still has a route to an inlet. supply.stet does.
+// A retreat doesn't know whether that water still has a route to an inlet. Its caller decides
+// which candidates empty.
 
 part proofs/retreat
 
-import ./clusters { Clusters }
 import ./emptying { WithdrawalFate }
 import ./network { Exits, Links, Network, Route, exits_of }
 import ./rules
@@ -162,48 +162,6 @@ fn Retreat.offer(edit self, network: Network, start: [Fate], space: Size, time: 
 
 fn goes_first(a: Candidate, b: Candidate) -> Bool {
   a.pressure > b.pressure or (a.pressure == b.pressure and a.filled_at > b.filled_at)
-}
-
-// When each space would be dry, if water could empty even without a route to an inlet.
-internal fn rehearse(network: Network, links: Links, start: [Fate]) -> List<Int> {
-  proved require can_start(network, links, start)
-  claim result.size == start.size
-
-  var retreat = Retreat.new(network, links, start), time: Size = 0
-  loop {
-    decreases start.size - time
-
-    // The retreat's rules hold whichever candidates empty, and each step dries one more space.
-    invariant retreat.is_sound(network, start, time)
-    invariant time + retreat.dry_from.count(since => since == end_of_time) <= start.size
-
-    candidate = retreat.next_candidate(proof_only(network), proof_only(start), time) else break
-    time += 1
-    retreat.empty(network, links, start, candidate.space, time)
-  }
-
-  retreat.dry_from
-}
-
-// When each space will really be dry. This takes several times as long as a rehearsal.
-internal fn foresee(network: Network, links: Links, start: [Fate]) -> List<Int> {
-  proved require can_start(network, links, start)
-  claim result.size == start.size
-
-  var retreat = Retreat.new(network, links, start), time: Size = 0
-  var clusters = Clusters.new(network, start)
-  loop {
-    decreases (start.size - time, retreat.candidates.size)
-    invariant time + retreat.dry_from.count(since => since == end_of_time) <= start.size
-
-    candidate = retreat.next_candidate(proof_only(network), proof_only(start), time) else break
-    if not clusters.is_fed(candidate.space) { continue }
-    time += 1
-    retreat.empty(network, links, start, candidate.space, time)
-    clusters.empty(proof_only(network), links, retreat.dry_from, candidate.space)
-  }
-
-  retreat.dry_from
 }
 
 // `start` is how a filling could leave the network.

@@ -1,3 +1,4 @@
+import ./forecast { rehearse }
 import ./test/samples { sample }
 
 fn dry_times(network: Network, fates: [Fate]) -> List<Int> {

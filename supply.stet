@@ -8,19 +8,17 @@
 // Any trees give the right answer, but their shape decides the time. They grow through the water
 // that's expected to last longest, so that little hangs from a space by the time that it empties.
 // If the expected order is right, only water that's really stranded is ever cut off. If it's wrong,
-// the same water may be cut off at every step, so the caller should keep an eye on `effort`.
+// the same water may be cut off at every step, so forecast.stet has a budget for `effort`.
 
 part proofs/supply
 
 import ./emptying { WithdrawalFate }
+import ./forecast { regrowth_effort }
 import ./network { Exits, Links, Network, Route, exits_of }
 import ./timeline { end_of_time }
 import ./withdrawal_rules
 
 const no_source = -1
-
-// Growing a space again takes about as long as looking at this many of its exits.
-internal const space_effort = 60
 
 internal data Supply {
   // When each space is first without a route through water to an inlet, or else `end_of_time`.
@@ -28,7 +26,7 @@ internal data Supply {
   sources: List<Int>,
   // A guess at when each space will be dry.
   expected: List<Int>,
-  // Each time that a space is cut off, this counts `space_effort`, and 1 for each of its exits.
+  // The total `regrowth_effort` of the spaces that have been cut off, each time that they were.
   effort: Int = 0,
   // Only for the proof: how many sources lie between each space and its inlet.
   depths: ProofOnly<Depths>,
@@ -103,7 +101,7 @@ internal fn Supply.cut(
 
     space = branch[searched]
     neighbors = exits_of(network, links, space).neighbors
-    @effort = @effort.saturating_add(space_effort + neighbors.size)
+    @effort = @effort.saturating_add(regrowth_effort(neighbors.size))
     spec work = branch.size + @fed_until.count(until => until == end_of_time)
     for index, next in neighbors {
       invariant branch.size + @fed_until.count(until => until == end_of_time) == work
