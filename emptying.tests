@@ -1,6 +1,8 @@
 import random
 import ./invasion { Passage, pressure_test }
-import ./test/samples { drawn_tile, hub_limit, hub_of_pockets, tile_a, tile_b, tiled }
+import ./test/samples {
+  drawn_tile, hub_limit, hub_of_pockets, hub_with_a_tail, tile_a, tile_b, tiled,
+}
 
 // The foreseen order is the real one, and cuts off no space twice. The rehearsal's order gives the
 // same withdrawal, if it has no budget.
@@ -32,6 +34,7 @@ test "a rehearsal that misleads is given up, and the foreseen order gives the sa
     (tiled(tile_a(), 60, 60), none),
     (tiled(tile_b(), 6, 400), none),
     (hub_of_pockets(3000), hub_limit),
+    (hub_with_a_tail(), hub_limit),
   ]
 
   for (network, limit) in cases {

@@ -160,6 +160,21 @@ pub fn hub_of_pockets(count: Size) -> Network {
   Network { spaces, passages, inlets: [0], outlets: [1] }
 }
 
+// A small hub whose space 4 has a long tail. A rehearsal's order cuts that off at every step, so
+// it's given up on a network that's still small enough for the slow models.
+pub fn hub_with_a_tail() -> Network {
+  var network = hub_of_pockets(25), tip = 4
+  for _ in 0..50 {
+    network.passages.push(Passage { a: tip, b: network.spaces.size, resistance: 0 })
+    tip = network.spaces.size
+    network.spaces.push(Space {})
+  }
+
+  // The tail's air leaves by the outlet, so that it can fill.
+  network.passages.push(Passage { a: tip, b: 1, resistance: 99 })
+  network
+}
+
 // Both networks as one, with no passage between them. The first one's spaces keep their numbers.
 pub fn side_by_side(take first: Network, second: Network) -> Network {
   var both = first

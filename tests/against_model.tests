@@ -3,8 +3,8 @@
 import invasion { Network, Passage, Space, invade }
 import random
 import ../test/samples {
-  draw_extreme_releases, extreme_lattice, greatest, hub_limit, hub_of_pockets, huge, least, small,
-  worn_lattice,
+  draw_extreme_releases, extreme_lattice, greatest, hub_limit, hub_of_pockets, hub_with_a_tail,
+  huge, least, small, worn_lattice,
 }
 import ./comparisons { expect_same_as_model, expect_same_outcome, expect_same_test }
 import ./model
@@ -143,8 +143,13 @@ test "pressure tests of worn lattices go as the model says" {
   }
 }
 
-test "a pressure test whose rehearsal misleads goes as the model says" {
+// emptying.tests checks which way each of these two networks takes.
+test "a pressure test whose rehearsal is wrong, but is kept, goes as the model says" {
   expect_same_test(hub_of_pockets(90), hub_limit)
+}
+
+test "a pressure test whose rehearsal is given up goes as the model says" {
+  expect_same_test(hub_with_a_tail(), hub_limit)
 }
 
 test "pressure tests whose numbers are at the ends of an Int go as the model says" (seed: Int) {
