@@ -11,18 +11,13 @@
 // Its answers are only tested. forecast.stet uses them to foresee a withdrawal's order, so they
 // decide how long it takes, and never how it goes.
 
-import ./forest as forests { Forest, Level }
+import ./forest { Forest, Level, max_level }
 import ./network { Exits, Links, Network, Passage, exits_of }
 import ./timeline { end_of_time }
 import ./trapping { Fate }
 
-// A cluster at this level has room for any network.
-const max_level = 31
-
 // An end is marked with its passage's level, which is never 0, and with this if it's in an inlet.
-const inlet_mark = 0
-
-type PassageLevel = u8 where it <= max_level
+const inlet_mark: Level = 0
 
 internal type Clusters {
   // Its items are the ends of the passages. Those of passage p are 2p and 2p + 1.
@@ -30,10 +25,10 @@ internal type Clusters {
   // One of each space's ends, if it started with a passage to other water.
   end_in: List<u32?>,
   // Each passage's level, or 0 if it has been cut or never joined two spaces of water.
-  levels: List<PassageLevel>,
-  top_level: Int,
+  levels: List<Level>,
+  top_level: Level,
 }
-  claim @forest.item_count == 2 * @levels.size and 0 <= @top_level <= max_level
+  claim @forest.item_count == 2 * @levels.size
   claim every found in @end_in {
     if found is some(end) { end < @forest.item_count }
   }
@@ -63,8 +58,8 @@ internal fn Clusters.new(network: Network, start: [Fate]) -> Clusters {
     unplaced.push(Unplaced { passage: u32(passage), a: end_a, b: end_b })
   }
 
-  var levels = List<PassageLevel>.filled(network.passages.size, 0), top_level = 0
-  for level in 1..=max_level {
+  var levels = List<Level>.filled(network.passages.size, 0), top_level: Level = 0
+  for level in u8(1)..=max_level {
     if unplaced.is_empty() { break }
     unplaced = place(edit forest, edit levels, unplaced, level)
     top_level = level
@@ -77,11 +72,11 @@ internal fn Clusters.new(network: Network, start: [Fate]) -> Clusters {
 // lower that passages start, the less there is for searches to do.
 fn place(
   edit forest: Forest,
-  edit levels: [PassageLevel],
+  edit levels: [Level],
   unplaced: [Unplaced],
-  level: Int,
+  level: Level,
 ) -> List<Unplaced> {
-  proved require 1 <= level <= max_level and forest.item_count == 2 * levels.size
+  proved require level > 0 and forest.item_count == 2 * levels.size
   proved require are_in(forest, unplaced)
   claim forest.item_count == old forest.item_count and are_in(forest, result)
 
@@ -94,7 +89,7 @@ fn place(
     }
 
     forest.join(ours, theirs, level)
-    levels[passage] = u8(level)
+    levels[passage] = level
     mark_ends(edit forest, passage, level, true)
   }
 
@@ -143,7 +138,7 @@ fn Clusters.cut(edit self, passage: u32) {
   proved require passage < @levels.size
   claim @end_in.size == old @end_in.size and @levels.size == old @levels.size
 
-  lowest = Int(@levels[passage])
+  lowest = @levels[passage]
   if lowest == 0 { return }
   @levels[passage] = 0
   mark_ends(edit @forest, passage, lowest, false)
@@ -161,8 +156,8 @@ fn Clusters.cut(edit self, passage: u32) {
 
 // Grows the cluster around `from` that's just below `level`, by lowering its passages at `level`.
 // If they run out before it meets `to`, it's split from the rest.
-fn Clusters.search(edit self, from: u32, to: u32, level: Int) -> Outcome {
-  proved require @forest.has(from) and @forest.has(to) and 1 <= level <= max_level
+fn Clusters.search(edit self, from: u32, to: u32, level: Level) -> Outcome {
+  proved require @forest.has(from) and @forest.has(to) and level > 0
   claim @end_in.size == old @end_in.size and @levels.size == old @levels.size
 
   below = level - 1
@@ -192,13 +187,13 @@ fn Clusters.search(edit self, from: u32, to: u32, level: Int) -> Outcome {
 }
 
 // Moves the passage that `end` belongs to down from `level`.
-fn Clusters.lower(edit self, end: u32, level: Int) {
-  proved require 1 <= level <= max_level and @forest.is_marked(end, level)
+fn Clusters.lower(edit self, end: u32, level: Level) {
+  proved require level > 0 and @forest.is_marked(end, level)
   claim @end_in.size == old @end_in.size and @levels.size == old @levels.size
   claim @forest.marked_count(level) < (old @forest).marked_count(level)
 
   passage = end / 2
-  @levels[passage] = u8(level - 1)
+  @levels[passage] = level - 1
   mark_ends(edit @forest, passage, level, false)
   mark_ends(edit @forest, passage, level - 1, true)
 }
@@ -209,20 +204,20 @@ fn fit_together(forest: Forest, a: u32, b: u32, level: Level) -> Bool {
   forest.weight(a) + forest.weight(b) <= 1 << level
 }
 
-fn mark_ends(edit forest: Forest, passage: u32, level: forests.Mark, is_on: Bool) {
+fn mark_ends(edit forest: Forest, passage: u32, mark: Level, is_on: Bool) {
   proved require passage < forest.item_count / 2
-  claim every other: forests.Mark {
-    other == level or forest.marked_count(other) == (old forest).marked_count(other)
+  claim every other: Level {
+    other == mark or forest.marked_count(other) == (old forest).marked_count(other)
   }
 
   claim if not is_on
-      and ((old forest).is_marked(2 * passage, level)
-        or (old forest).is_marked(2 * passage + 1, level)) {
-    forest.marked_count(level) < (old forest).marked_count(level)
+      and ((old forest).is_marked(2 * passage, mark)
+        or (old forest).is_marked(2 * passage + 1, mark)) {
+    forest.marked_count(mark) < (old forest).marked_count(mark)
   }
 
-  forest.set_mark(2 * passage, level, is_on)
-  forest.set_mark(2 * passage + 1, level, is_on)
+  forest.set_mark(2 * passage, mark, is_on)
+  forest.set_mark(2 * passage + 1, mark, is_on)
 }
 
 internal spec fn Clusters.suits(self, network: Network) -> Bool {

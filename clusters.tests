@@ -9,7 +9,7 @@ fn fed_by_search(network: Network, links: Links, dry_from: [Int]) -> List<Bool> 
 // The time depends on these, though the answers may not.
 fn Clusters.expect_within_levels(edit self) {
   for passage in 0..@levels.size {
-    level = Int(@levels[passage])
+    level = @levels[passage]
     if level == 0 { continue }
     cluster = @forest.cluster_of(u32(2 * passage), level)
     expect @forest.cluster_of(u32(2 * passage + 1), level) == cluster

@@ -6,24 +6,30 @@
 // climb through them improves their balance. Over any series of calls, each takes about log n steps
 // on average.
 //
+// An item can be marked with any set of levels. A cluster can only be asked about the marks that
+// are above its own level, so that changing a low mark touches few nodes.
+//
 // The claims only show that the trees stay trees, so that no call panics or goes on forever.
 
-internal type Level = Int where 0 <= it <= 32
+// A forest has at most 2^max_level items, and a u32 has a bit for each level.
+internal const max_level = 31
 
-// An item can have any set of marks. A cluster can only be asked about those above its own level,
-// so that changing a low mark touches few nodes.
-internal type Mark = Int where 0 <= it < 32
+// It's a u8 so that a list of levels is small.
+internal type Level = u8 where it <= max_level
+
+// The level of a node that only holds together what was split at `max_level`. A climb that may go
+// this high ends at a root.
+const above_all = max_level + 1
 
 const no_parent = u32.max_value()
-const any_level = 32
 
 // `weight` counts the items below the node, and `marks` has a bit for each mark that they have.
 type Node { parent: u32, left: u32, right: u32, weight: u32, marks: u32, level: u8 }
-  where level <= any_level
+  where level <= above_all
 
 // The items are the first nodes.
 internal type Forest { nodes: List<Node>, pub readonly item_count: Size }
-  claim @item_count <= 1 << 31 and @item_count <= @nodes.size
+  claim @item_count <= 1 << max_level and @item_count <= @nodes.size
   claim every node in 0..@nodes.size { is_linked(@nodes, @item_count, node) }
 
   // These keep a new node's number and weight within a u32.
@@ -33,7 +39,7 @@ internal type Forest { nodes: List<Node>, pub readonly item_count: Size }
 
 // Each item starts alone, with no marks.
 internal fn Forest.new(item_count: Size) -> Forest {
-  proved require item_count <= 1 << 31
+  proved require item_count <= 1 << max_level
   claim result.item_count == item_count
 
   item = Node { parent: no_parent, left: 0, right: 0, weight: 1, marks: 0, level: 0 }
@@ -51,23 +57,9 @@ internal fn Forest.weight(self, cluster: u32) -> Int {
 // The cluster at `level` that holds `inner`, which is an item or a cluster that's no higher.
 internal fn Forest.cluster_of(edit self, inner: u32, level: Level) -> u32 {
   proved require @has(inner)
-  claim @has(result) and (level < any_level or @nodes[result].parent == no_parent)
-  claim @only_rearranges(old self)
+  claim @has(result) and @only_rearranges(old self)
 
-  var node = inner
-  while @parent_within(node, level) is some(parent) {
-    decreases (1 << 32) - @nodes[node].weight
-
-    grandparent = @parent_within(parent, level) else return parent
-    uncle_weight = @nodes[grandparent].weight - @nodes[parent].weight
-    if @nodes[node].weight > uncle_weight and @nodes[parent].level == @nodes[grandparent].level {
-      @swap_with_uncle(node)
-    }
-
-    node = grandparent
-  }
-
-  node
+  @climb(inner, level)
 }
 
 // Makes one cluster at `level` of the two that hold `a` and `b`, if they differ. No cluster around
@@ -76,8 +68,8 @@ internal fn Forest.join(edit self, a: u32, b: u32, level: Level) {
   proved require @has(a) and @has(b)
   claim @item_count == old @item_count and @nodes.size >= old @nodes.size
 
-  left = @cluster_of(a, any_level)
-  right = @cluster_of(b, any_level)
+  left = @climb(a, above_all)
+  right = @climb(b, above_all)
   if left == right { return }
 
   node = u32(@nodes.size)
@@ -85,7 +77,7 @@ internal fn Forest.join(edit self, a: u32, b: u32, level: Level) {
   @nodes[right].parent = node
   weight = @nodes[left].weight + @nodes[right].weight
   marks = @nodes[left].marks | @nodes[right].marks
-  @nodes.push(Node { parent: no_parent, left, right, weight, marks, level: u8(level) })
+  @nodes.push(Node { parent: no_parent, left, right, weight, marks, level })
 }
 
 // `a` and `b` are two clusters of the level below, in the same one at `level`. This makes them one.
@@ -102,34 +94,34 @@ internal fn Forest.merge(edit self, a: u32, b: u32, level: Level) {
   // The last swap has taken b down a step, unless they were the only two.
   if @has_uncle(b, level) { @swap_with_uncle(@sibling(b)) }
   if @parent_within(b, level) is some(parent) {
-    @nodes[parent].level = u8(level - 1)
+    @nodes[parent].level = level - 1
     @nodes[parent].marks = @marks_below(parent)
   }
 }
 
 // Takes a cluster of the level below out of its cluster at `level`. It stays in the one above that.
 internal fn Forest.split(edit self, cluster: u32, level: Level) {
-  proved require @has(cluster) and level < any_level
+  proved require @has(cluster)
   claim @only_rearranges(old self)
 
   _ = @cluster_of(cluster, level)
   @raise(cluster, level)
-  if @parent_within(cluster, level) is some(parent) { @nodes[parent].level = u8(level + 1) }
+  if @parent_within(cluster, level) is some(parent) { @nodes[parent].level = level + 1 }
 }
 
 // Marks that are set before an item is joined to any other can be asked about at every level.
-internal fn Forest.set_mark(edit self, item: u32, mark: Mark, is_on: Bool) {
+internal fn Forest.set_mark(edit self, item: u32, mark: Level, is_on: Bool) {
   proved require item < @item_count
   claim @item_count == old @item_count and @nodes.size == old @nodes.size
   claim @item_marks() == (old self).item_marks().with_item_at(item, @nodes[item].marks)
-  claim every other: Mark {
+  claim every other: Level {
     @is_marked(item, other) == if other == mark { is_on } else { (old self).is_marked(item, other) }
   }
 
   @nodes[item].marks = with_mark(@nodes[item].marks, mark, is_on)
   spec after = @item_marks()
   var node = item
-  while @parent_within(node, mark - 1) is some(parent) {
+  while @parent_within(node, Int(mark) - 1) is some(parent) {
     decreases (1 << 32) - @nodes[node].weight
     invariant @item_marks() == after
 
@@ -141,7 +133,7 @@ internal fn Forest.set_mark(edit self, item: u32, mark: Mark, is_on: Bool) {
 }
 
 // Whether an item in the cluster has the mark.
-internal fn Forest.has_mark(self, cluster: u32, mark: Mark) -> Bool {
+internal fn Forest.has_mark(self, cluster: u32, mark: Level) -> Bool {
   proved require @has(cluster)
   claim result == includes(@nodes[cluster].marks, mark)
 
@@ -149,7 +141,7 @@ internal fn Forest.has_mark(self, cluster: u32, mark: Mark) -> Bool {
 }
 
 // One such item. This doesn't improve the balance, so follow it with a climb from that item.
-internal fn Forest.find_marked(self, cluster: u32, mark: Mark) -> u32? {
+internal fn Forest.find_marked(self, cluster: u32, mark: Level) -> u32? {
   proved require @has(cluster)
   claim if result is some(item) { @is_marked(item, mark) }
 
@@ -163,6 +155,28 @@ internal fn Forest.find_marked(self, cluster: u32, mark: Mark) -> u32? {
   }
 
   none
+}
+
+// The highest node above `inner`, or itself, whose level is no more than `ceiling`.
+fn Forest.climb(edit self, inner: u32, ceiling: Int) -> u32 {
+  proved require @has(inner)
+  claim @has(result) and (ceiling < above_all or @nodes[result].parent == no_parent)
+  claim @only_rearranges(old self)
+
+  var node = inner
+  while @parent_within(node, ceiling) is some(parent) {
+    decreases (1 << 32) - @nodes[node].weight
+
+    grandparent = @parent_within(parent, ceiling) else return parent
+    uncle_weight = @nodes[grandparent].weight - @nodes[parent].weight
+    if @nodes[node].weight > uncle_weight and @nodes[parent].level == @nodes[grandparent].level {
+      @swap_with_uncle(node)
+    }
+
+    node = grandparent
+  }
+
+  node
 }
 
 // Makes a cluster of the level below a child of the top of its cluster at `level`.
@@ -196,11 +210,11 @@ fn Forest.swap_with_uncle(edit self, node: u32) {
   @nodes[right].parent = parent
 }
 
-fn Forest.parent_within(self, node: u32, level: Int) -> u32? {
+fn Forest.parent_within(self, node: u32, ceiling: Int) -> u32? {
   proved require @has(node)
 
   parent = @nodes[node].parent
-  if parent != no_parent and @nodes[parent].level <= level { parent } else { none }
+  if parent != no_parent and @nodes[parent].level <= ceiling { parent } else { none }
 }
 
 fn Forest.has_uncle(self, node: u32, level: Level) -> Bool {
@@ -222,8 +236,8 @@ fn Forest.marks_below(self, node: u32) -> u32 {
   @nodes[@nodes[node].left].marks | @nodes[@nodes[node].right].marks
 }
 
-fn with_mark(marks: u32, mark: Mark, is_on: Bool) -> u32 {
-  claim every other: Mark {
+fn with_mark(marks: u32, mark: Level, is_on: Bool) -> u32 {
+  claim every other: Level {
     includes(result, other) == if other == mark { is_on } else { includes(marks, other) }
   }
 
@@ -234,13 +248,13 @@ fn with_mark(marks: u32, mark: Mark, is_on: Bool) -> u32 {
 
 internal spec fn Forest.has(self, node: Int) -> Bool { 0 <= node < @nodes.size }
 
-spec fn includes(marks: u32, mark: Mark) -> Bool { (marks & (u32(1) << mark)) != 0 }
+spec fn includes(marks: u32, mark: Level) -> Bool { (marks & (u32(1) << mark)) != 0 }
 
-internal spec fn Forest.is_marked(self, item: Int, mark: Mark) -> Bool {
+internal spec fn Forest.is_marked(self, item: Int, mark: Level) -> Bool {
   0 <= item < @item_count and includes(@nodes[item].marks, mark)
 }
 
-internal spec fn Forest.marked_count(self, mark: Mark) -> Int {
+internal spec fn Forest.marked_count(self, mark: Level) -> Int {
   @item_marks().count(marks => includes(marks, mark))
 }
 

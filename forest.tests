@@ -1,11 +1,11 @@
 import random
 
 const item_count = 40
-const top_level = 4
+const top_level: Level = 4
 
 // The model is a name for each item's cluster, at each level.
-fn expect_same_clusters(edit forest: Forest, names: [List<Int>], marks: [Int]) {
-  for level in 0..=top_level {
+fn expect_same_clusters(edit forest: Forest, names: [List<Int>], marks: [Level]) {
+  for level in u8(0)..=top_level {
     for item in 0..item_count {
       cluster = forest.cluster_of(u32(item), level)
       members = List
@@ -24,13 +24,15 @@ fn expect_same_clusters(edit forest: Forest, names: [List<Int>], marks: [Int]) {
 
 test "merges, splits and marks go as they do in plain lists" {
   for seed in 0..20 {
-    var rng = random.new(seed), forest = Forest.new(item_count), marks = List.filled(item_count, 0)
+    var rng = random.new(seed), forest = Forest.new(item_count)
+    var marks = List<Level>.filled(item_count, 0)
     var names = List.filled(top_level + 1, List.filled_by(item_count, item => Int(item)))
     names[top_level] = List.filled(item_count, 0)
     for item in 1..item_count { forest.join(0, u32(item), top_level) }
 
     for step in 0..200 {
-      (a, b, level) = (rng.below(item_count), rng.below(item_count), rng.between(1, top_level))
+      (a, b) = (rng.below(item_count), rng.below(item_count))
+      level = u8(rng.between(1, top_level))
       (ours, theirs) = (forest.cluster_of(u32(a), level - 1), forest.cluster_of(u32(b), level - 1))
       (our_name, their_name) = (names[level - 1][a], names[level - 1][b])
       if rng.chance(0.3) {
@@ -63,7 +65,7 @@ test "joining a cluster to itself changes nothing" {
 
 fn Forest.depth_of(self, node: u32) -> Int {
   var depth = 0, at = node
-  while @parent_within(at, any_level) is some(parent) {
+  while @parent_within(at, above_all) is some(parent) {
     depth += 1
     at = parent
   }
