@@ -190,29 +190,6 @@ internal spec fn Network.joins(self, passage: Int, from: Int, to: Int) -> Bool {
     and ((ends.a == from and ends.b == to) or (ends.b == from and ends.a == to))
 }
 
-internal spec data Route { stops: List<Int> }
-
-// Whether `route` leads from an outlet to `space`.
-internal spec fn Network.is_route(self, route: Route, space: Int) -> Bool {
-  route.stops.size > 0 and @outlets.has(route.stops[0]) and @connects(route, route.stops[0], space)
-}
-
-// Whether `route` leads from an inlet to `space`.
-internal spec fn Network.is_route_from_inlet(self, route: Route, space: Int) -> Bool {
-  route.stops.size > 0 and @inlets.has(route.stops[0]) and @connects(route, route.stops[0], space)
-}
-
-// Whether `route` is a chain of spaces, joined by passages, that leads from one space to another.
-internal spec fn Network.connects(self, route: Route, from: Int, to: Int) -> Bool {
-  route.stops.size > 0
-    and route.stops[0] == from
-    and route.stops[route.stops.size - 1] == to
-    and (every stop in route.stops { 0 <= stop < @spaces.size })
-    and every index in 1..route.stops.size {
-      any passage: Int { @joins(passage, route.stops[index - 1], route.stops[index]) }
-    }
-}
-
 internal spec fn Network.exact_pressure(self, passage: Int, to: Int) -> Int {
   (@passages.get(passage)?.resistance else 0) + @gravity * (@spaces.get(to)?.height else 0)
 }

@@ -2,7 +2,8 @@
 
 part proofs/pockets
 
-import ./network { Exits, Links, Network, Route, Space, exits_of }
+import ./network { Exits, Links, Network, Space, exits_of }
+import ./routes { has_route, route_begins, route_extends }
 import ./rules
 import ./trapping { Fate }
 
@@ -87,7 +88,7 @@ fn label_pocket(
     and only_labels(network, first, label, fates, old pocket_of, pocket_of)
   claim neighbors_share_labels(network, fates, pocket_of)
 
-  proof route_reaches(network, fates, Route { stops: [first] }, first, first)
+  proof reaches_itself(network, fates, first)
   pocket_of[first] = label
   var pending: List<Size> = [first]
   while pending.pop() is some(space) {
@@ -168,10 +169,7 @@ spec fn Pocket.is_connected(self, network: Network, fates: [Fate]) -> Bool {
 // Some route leads from one space to the other, through spaces that all have the same fate.
 internal spec fn is_reachable(network: Network, fates: [Fate], from: Int, to: Int) -> Bool {
   opaque
-  any route: Route {
-    network.connects(route, from, to)
-      and every stop in route.stops { fates.get(stop) == fates.get(from) }
-  }
+  has_route(network, [from], to, stop => fates.get(stop) == fates.get(from))
 }
 
 // The pockets that were sealed first come first, and then those with the lowest spaces.

@@ -6,7 +6,8 @@
 part proofs/retreat
 
 import ./emptying { WithdrawalFate }
-import ./network { Exits, Links, Network, Route, exits_of }
+import ./network { Exits, Links, Network, exits_of }
+import ./routes { has_route, route_begins, route_carries, route_extends }
 import ./rules
 import ./timeline { end_of_time }
 import ./trapping { Fate }
@@ -136,7 +137,7 @@ internal fn Retreat.empty(
       if @dry_from[next] == end_of_time {
         @offer(network, start, next, time)
       } else if @open_from[next] == end_of_time {
-        proof venting_spreads(network, @dry_from, passages[index], opened, time, next, time)
+        proof vented_from_spreads(network, @dry_from, passages[index], opened, time, next, time)
         @open_from[next] = time
         pending.push(next)
       }
@@ -194,7 +195,7 @@ spec fn Retreat.has_sound_air(self, network: Network, start: [Fate], now: Int) -
       }
     })
     and every space, time in @open_from {
-      time == end_of_time or is_vented(network, @dry_from, space, time)
+      time == end_of_time or is_vented_from(network, @dry_from, space, time)
     }
 }
 

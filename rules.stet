@@ -4,7 +4,8 @@
 part proofs/rules
 
 import ./front { Step }
-import ./network { Network, Route, Space }
+import ./network { Network, Space }
+import ./routes { has_route, route_begins, route_extends }
 import ./trapping { Fate, State }
 import ./volumes { Volumes }
 
@@ -122,19 +123,13 @@ internal spec fn is_settled(network: Network, fates: [Fate]) -> Bool {
 // Some route from the space to an outlet is never filled.
 internal spec fn has_dry_route(network: Network, fates: [Fate], space: Int) -> Bool {
   opaque
-  any route: Route {
-    network.is_route(route, space)
-      and every stop in route.stops { fates.get(stop) is not some(:filled(_)) }
-  }
+  has_route(network, network.outlets, space, stop => fates.get(stop) is not some(:filled(_)))
 }
 
 // Some route from the space to an outlet has no water in it.
 internal spec fn has_way_out(network: Network, fates: [Fate], space: Int, time: Int) -> Bool {
   opaque
-  any route: Route {
-    network.is_route(route, space)
-      and every stop in route.stops { not is_in(:filled, fates, stop, time) }
-  }
+  has_route(network, network.outlets, space, stop => not is_in(:filled, fates, stop, time))
 }
 
 internal spec fn is_in(state: State, fates: [Fate], space: Int, time: Int) -> Bool {

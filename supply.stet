@@ -14,7 +14,8 @@ part proofs/supply
 
 import ./emptying { WithdrawalFate }
 import ./forecast { regrowth_effort }
-import ./network { Exits, Links, Network, Route, exits_of }
+import ./network { Exits, Links, Network, exits_of }
+import ./routes { route_begins, route_carries, route_extends }
 import ./timeline { end_of_time }
 import ./withdrawal_rules
 

@@ -3,8 +3,9 @@
 part proofs/tally
 
 import ./emptying { WithdrawalFate }
-import ./network { Links, Network, Route, Space }
+import ./network { Links, Network, Space }
 import ./pockets { Pocket, find_pockets }
+import ./routes { route_carries }
 import ./rules
 import ./trapping { Fate, State }
 import ./volumes { Volumes, volumes_over_time }

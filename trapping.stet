@@ -7,7 +7,8 @@
 part proofs/trapping
 
 import ./front { Step, Sweep, is_finished, is_record, takes_easiest }
-import ./network { Exits, Links, Network, Route, exits_of }
+import ./network { Exits, Links, Network, exits_of }
+import ./routes { has_route, route_begins, route_carries, route_extends }
 import ./rules
 import ./timeline { end_of_time }
 
@@ -99,7 +100,7 @@ fn closing_times(network: Network, links: Links, sweep: Sweep) -> List<Int> {
 
     is_outlet[outlet] = true
     if sweep.wet_at[outlet] == end_of_time and open_until[outlet] == 0 {
-      proof outlet_is_vented(network, sweep.wet_at, outlet)
+      proof outlet_is_vented_until(network, sweep.wet_at, outlet)
       reopen(edit open_until, proof_only(network), links, sweep.wet_at, outlet)
     }
   }
@@ -129,7 +130,7 @@ fn reopen(
   proved require open_until.size == wet_at.size and vent < wet_at.size
   proved require open_until[vent] == 0
     and wet_at[vent] > 0
-    and is_vented(network, wet_at, vent, wet_at[vent])
+    and is_vented_until(network, wet_at, vent, wet_at[vent])
   claim open_until[vent] == wet_at[vent]
   claim only_adds_marks(wet_at[vent], network, wet_at, old open_until, open_until)
   claim every space in 0..wet_at.size {
@@ -167,7 +168,7 @@ fn reopen(
       }
 
       if open_until[next] == 0 and wet_at[next] >= time {
-        proof venting_spreads(network, wet_at, passages[index], space, time, next, time)
+        proof vented_until_spreads(network, wet_at, passages[index], space, time, next, time)
         open_until[next] = time
         pending.push(next)
       }

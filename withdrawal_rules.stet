@@ -3,8 +3,9 @@
 // filling.
 
 import ./emptying { WithdrawalFate, WithdrawalStep }
-import ./network { Network, Route, Space }
+import ./network { Network, Space }
 import ./pockets { Pocket }
+import ./routes { has_route }
 import ./tally { WithdrawalVolumes }
 import ./trapping { Fate, State }
 
@@ -176,10 +177,7 @@ internal spec fn has_way_back(
   time: Int,
 ) -> Bool {
   opaque
-  any route: Route {
-    network.is_route_from_inlet(route, space)
-      and every stop in route.stops { is_in(:filled, fates, stop, time) }
-  }
+  has_route(network, network.inlets, space, stop => is_in(:filled, fates, stop, time))
 }
 
 // Some route from the space to an outlet has no water in it.
@@ -190,10 +188,7 @@ internal spec fn has_way_out(
   time: Int,
 ) -> Bool {
   opaque
-  any route: Route {
-    network.is_route(route, space)
-      and every stop in route.stops { not is_in(:filled, fates, stop, time) }
-  }
+  has_route(network, network.outlets, space, stop => not is_in(:filled, fates, stop, time))
 }
 
 internal spec fn is_in(state: State, fates: [WithdrawalFate], space: Int, time: Int) -> Bool {

@@ -79,7 +79,7 @@ proof fn times_tell_the_rules(
   }
 
   supplies.fed_is_way_back(network, supply, retreat.dry_from, now, fates, time)
-  retreats.open_is_way_out(network, start, retreat, now, fates, time)
+  retreats.open_from_is_way_out(network, start, retreat, now, fates, time)
 }
 
 proof fn times_keep_rules(

@@ -60,6 +60,13 @@ spec fn is_searching(
     and every waiting in pending { waiting < fates.size and after[waiting] != before[waiting] }
 }
 
+proof fn reaches_itself(network: Network, fates: [Fate], space: Int) {
+  require 0 <= space < network.spaces.size
+  claim is_reachable(network, fates, space, space)
+
+  route_begins(network, [space], space, stop => fates.get(stop) == fates.get(space))
+}
+
 proof fn reach_spreads(
   network: Network,
   fates: [Fate],
@@ -72,18 +79,5 @@ proof fn reach_spreads(
   require network.joins(passage, from, to), fates.get(to) == fates.get(first)
   claim is_reachable(network, fates, first, to)
 
-  prove every route: Route {
-    if network.connects(route, first, from)
-        and (every stop in route.stops { fates.get(stop) == fates.get(first) }) {
-      is_reachable(network, fates, first, to)
-    }
-  } by {
-    route_reaches(network, fates, Route { stops: route.stops + [to] }, first, to)
-  }
-}
-
-proof fn route_reaches(network: Network, fates: [Fate], route: Route, from: Int, to: Int) {
-  require network.connects(route, from, to)
-  require every stop in route.stops { fates.get(stop) == fates.get(from) }
-  claim is_reachable(network, fates, from, to)
+  route_extends(network, [first], from, to, stop => fates.get(stop) == fates.get(first))
 }

@@ -30,21 +30,9 @@ proof fn way_out_spreads(
     has_way_out(network, fates, to, time)
   }
 
-  prove every route: Route {
-    if network.is_route(route, from)
-        and (every stop in route.stops { not is_in(:filled, fates, stop, time) })
-        and not is_in(:filled, fates, to, time) {
-      has_way_out(network, fates, to, time)
-    }
-  } by {
-    route_is_way_out(network, fates, Route { stops: route.stops + [to] }, to, time)
+  if has_way_out(network, fates, from, time) and not is_in(:filled, fates, to, time) {
+    route_extends(network, network.outlets, from, to, stop => not is_in(:filled, fates, stop, time))
   }
-}
-
-proof fn route_is_way_out(network: Network, fates: [Fate], route: Route, space: Int, time: Int) {
-  require network.is_route(route, space)
-  require every stop in route.stops { not is_in(:filled, fates, stop, time) }
-  claim has_way_out(network, fates, space, time)
 }
 
 // A way out only depends on where the water is.
@@ -65,7 +53,7 @@ internal proof fn filling_settles(network: Network, steps: [Step], fates: [Fate]
 
   prove every outlet in network.outlets { fates.get(outlet) is not some(:trapped(_)) } by {
     if fates[outlet] is :trapped(time) {
-      route_is_way_out(network, fates, Route { stops: [outlet] }, outlet, time)
+      route_begins(network, network.outlets, outlet, stop => not is_in(:filled, fates, stop, time))
     }
   }
 

@@ -55,14 +55,13 @@ internal proof fn fed_is_way_back(
   prove every space in 0..fates.size {
     if withdrawal_rules.has_way_back(network, fates, space, time) { time < supply.fed_until[space] }
   } by {
-    prove every route: Route {
-      if network.is_route_from_inlet(route, space)
-          and (every stop in route.stops { withdrawal_rules.is_in(:filled, fates, stop, time) }) {
-        time < supply.fed_until[space]
-      }
-    } by {
-      wet_route_is_fed(network, supply, dry_from, now, time, route, space, route.stops.size - 1)
-    }
+    route_carries(
+      network,
+      network.inlets,
+      space,
+      stop => withdrawal_rules.is_in(:filled, fates, stop, time),
+      stop => time < (supply.fed_until.get(stop) else 0),
+    )
   }
 }
 
@@ -88,64 +87,21 @@ proof fn sources_lead_back(
   decreases (end_of_time - supply.fed_until[space], supply.depths.of[space])
 
   if network.inlets.has(space) {
-    route_is_way_back(network, fates, Route { stops: [space] }, space, time)
+    route_begins(
+      network,
+      network.inlets,
+      space,
+      stop => withdrawal_rules.is_in(:filled, fates, stop, time),
+    )
   } else {
-    sources_lead_back(network, supply, dry_from, now, fates, time, supply.sources[space])
-    way_back_spreads(network, fates, supply.sources[space], space, time)
-  }
-}
-
-proof fn way_back_spreads(
-  network: Network,
-  fates: [WithdrawalFate],
-  from: Int,
-  to: Int,
-  time: Int,
-) {
-  require any passage: Int { network.joins(passage, from, to) }
-  require withdrawal_rules.has_way_back(network, fates, from, time),
-    withdrawal_rules.is_in(:filled, fates, to, time)
-  claim withdrawal_rules.has_way_back(network, fates, to, time)
-
-  prove every route: Route {
-    if network.is_route_from_inlet(route, from)
-        and (every stop in route.stops { withdrawal_rules.is_in(:filled, fates, stop, time) }) {
-      withdrawal_rules.has_way_back(network, fates, to, time)
-    }
-  } by {
-    route_is_way_back(network, fates, Route { stops: route.stops + [to] }, to, time)
-  }
-}
-
-proof fn route_is_way_back(
-  network: Network,
-  fates: [WithdrawalFate],
-  route: Route,
-  space: Int,
-  time: Int,
-) {
-  require network.is_route_from_inlet(route, space)
-  require every stop in route.stops { withdrawal_rules.is_in(:filled, fates, stop, time) }
-  claim withdrawal_rules.has_way_back(network, fates, space, time)
-}
-
-// Being fed spreads from the inlet along a route that's all water.
-proof fn wet_route_is_fed(
-  network: Network,
-  supply: Supply,
-  dry_from: [Int],
-  now: Int,
-  time: Int,
-  route: Route,
-  space: Int,
-  index: Int,
-) {
-  require supply.is_sound(network, dry_from, now), 0 <= time <= now < end_of_time
-  require network.is_route_from_inlet(route, space), 0 <= index < route.stops.size
-  require every stop in route.stops { time < dry_from[stop] }
-  claim time < supply.fed_until[route.stops[index]]
-
-  if index > 0 {
-    wet_route_is_fed(network, supply, dry_from, now, time, route, space, index - 1)
+    source = supply.sources[space]
+    sources_lead_back(network, supply, dry_from, now, fates, time, source)
+    route_extends(
+      network,
+      network.inlets,
+      source,
+      space,
+      stop => withdrawal_rules.is_in(:filled, fates, stop, time),
+    )
   }
 }

@@ -38,31 +38,11 @@ proof fn pocket_shares_fate(
   require start.get(first) is some(:trapped(_)), pockets.is_reachable(network, start, first, member)
   claim fates.get(member) == fates.get(first)
 
-  prove every route: Route {
-    if network.connects(route, first, member)
-        and (every stop in route.stops { start.get(stop) == start.get(first) }) {
-      fates.get(member) == fates.get(first)
-    }
-  } by {
-    route_shares_fate(network, start, fates, route, first, member, route.stops.size - 1)
-  }
-}
-
-proof fn route_shares_fate(
-  network: Network,
-  start: [Fate],
-  fates: [WithdrawalFate],
-  route: Route,
-  first: Int,
-  member: Int,
-  index: Int,
-) {
-  require withdrawal_rules.frees_neighbors_together(network, start, fates)
-  require network.connects(route, first, member), 0 <= index < route.stops.size
-  require every stop in route.stops { start.get(stop) is some(:trapped(_)) }
-  claim fates.get(route.stops[index]) == fates.get(first)
-
-  if index > 0 {
-    route_shares_fate(network, start, fates, route, first, member, index - 1)
-  }
+  route_carries(
+    network,
+    [first],
+    member,
+    stop => start.get(stop) == start.get(first),
+    stop => start.get(stop) == start.get(first) and fates.get(stop) == fates.get(first),
+  )
 }

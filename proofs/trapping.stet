@@ -1,14 +1,16 @@
 // Why playing the sweep backward finds just the air that's cut off, and why the steps that are kept
 // follow the rules.
+//
+// The water advances here, so air is vented *until* some time. In proofs/retreat.stet it retreats,
+// and air is vented *from* some time.
 
 part of trapping
 
 // A route leads from an outlet to the space, and none of it gets wet before `time`.
-spec fn is_vented(network: Network, wet_at: [Int], space: Int, time: Int) -> Bool {
+spec fn is_vented_until(network: Network, wet_at: [Int], space: Int, time: Int) -> Bool {
   opaque
-  wet_at.size == network.spaces.size and any route: Route {
-    network.is_route(route, space) and every stop in route.stops { wet_at[stop] >= time }
-  }
+  wet_at.size == network.spaces.size
+    and has_route(network, network.outlets, space, stop => (wet_at.get(stop) else 0) >= time)
 }
 
 // `open_until` is right for every space that's open just before `time`, and is 0 for the others.
@@ -24,7 +26,8 @@ spec fn are_marks_sound(time: Int, network: Network, sweep: Sweep, open_until: [
     and sweep.wet_at.size == open_until.size
     and (every space, until in open_until {
       until == 0
-        or (time <= until <= sweep.wet_at[space] and is_vented(network, sweep.wet_at, space, until))
+        or (time <= until <= sweep.wet_at[space]
+          and is_vented_until(network, sweep.wet_at, space, until))
     })
     and (every until in open_until {
       until == 0 or until == end_of_time or is_kept(sweep, open_until, until - 1)
@@ -53,7 +56,7 @@ spec fn only_adds_marks(
       or (before[space] == 0
         and until == time
         and wet_at[space] >= time
-        and is_vented(network, wet_at, space, time))
+        and is_vented_until(network, wet_at, space, time))
   }
 }
 
@@ -71,11 +74,12 @@ spec fn has_marked_neighbors(
     }
 }
 
-proof fn outlet_is_vented(network: Network, wet_at: [Int], outlet: Int) {
+proof fn outlet_is_vented_until(network: Network, wet_at: [Int], outlet: Int) {
   require wet_at.size == network.spaces.size, 0 <= outlet < wet_at.size, network.outlets.has(outlet)
-  claim is_vented(network, wet_at, outlet, wet_at[outlet])
+  claim is_vented_until(network, wet_at, outlet, wet_at[outlet])
 
-  route_vents(network, wet_at, Route { stops: [outlet] }, outlet, wet_at[outlet])
+  time = wet_at[outlet]
+  route_begins(network, network.outlets, outlet, stop => (wet_at.get(stop) else 0) >= time)
 }
 
 // Just before a step, its space is vented if it's an outlet or has a neighbor that's open later.
@@ -95,11 +99,11 @@ proof fn step_is_vented(
   require network.has_exits(space, exits)
   require network.outlets.has(space) or neighbors.any(next => open_until.get(next) != 0)
 
-  claim is_vented(network, sweep.wet_at, space, index + 1)
+  claim is_vented_until(network, sweep.wet_at, space, index + 1)
 
   if neighbors.find_where(next => open_until.get(next) != 0) is some(at) {
     next = neighbors[at]
-    venting_spreads(
+    vented_until_spreads(
       network,
       sweep.wet_at,
       exits.passages[at],
@@ -109,11 +113,11 @@ proof fn step_is_vented(
       index + 1,
     )
   } else {
-    outlet_is_vented(network, sweep.wet_at, space)
+    outlet_is_vented_until(network, sweep.wet_at, space)
   }
 }
 
-proof fn venting_spreads(
+proof fn vented_until_spreads(
   network: Network,
   wet_at: [Int],
   passage: Int,
@@ -122,23 +126,11 @@ proof fn venting_spreads(
   to: Int,
   time: Int,
 ) {
-  require wet_at.size == network.spaces.size, is_vented(network, wet_at, from, from_time)
+  require wet_at.size == network.spaces.size, is_vented_until(network, wet_at, from, from_time)
   require network.joins(passage, from, to), time <= from_time, time <= wet_at[to]
-  claim is_vented(network, wet_at, to, time)
+  claim is_vented_until(network, wet_at, to, time)
 
-  prove every route: Route {
-    if network.is_route(route, from) and (every stop in route.stops { wet_at[stop] >= from_time }) {
-      is_vented(network, wet_at, to, time)
-    }
-  } by {
-    route_vents(network, wet_at, Route { stops: route.stops + [to] }, to, time)
-  }
-}
-
-proof fn route_vents(network: Network, wet_at: [Int], route: Route, space: Int, time: Int) {
-  require wet_at.size == network.spaces.size, network.is_route(route, space)
-  require every stop in route.stops { wet_at[stop] >= time }
-  claim is_vented(network, wet_at, space, time)
+  route_extends(network, network.outlets, from, to, stop => (wet_at.get(stop) else 0) >= time)
 }
 
 // `kept` has the position in the sweep of each of `steps`, and `real_time` counts them.
@@ -237,7 +229,14 @@ proof fn renumbering_keeps_rules(
       rules.is_in(:open, fates, space, time) == rules.has_way_out(network, fates, space, time)
     }
   } by {
-    open_is_way_out(network, sweep, open_until, kept.get(time) else sweep.steps.size, fates, time)
+    open_until_is_way_out(
+      network,
+      sweep,
+      open_until,
+      kept.get(time) else sweep.steps.size,
+      fates,
+      time,
+    )
   }
 }
 
@@ -260,7 +259,7 @@ proof fn kept_step_is_easiest(
   claim rules.is_easiest(network, fates, time, step)
 }
 
-proof fn open_is_way_out(
+proof fn open_until_is_way_out(
   network: Network,
   sweep: Sweep,
   open_until: [Int],
@@ -278,38 +277,12 @@ proof fn open_is_way_out(
   prove every space in 0..fates.size {
     if rules.has_way_out(network, fates, space, time) { sweep_time < open_until[space] }
   } by {
-    prove every route: Route {
-      if network.is_route(route, space)
-          and (every stop in route.stops { not rules.is_in(:filled, fates, stop, time) }) {
-        sweep_time < open_until[space]
-      }
-    } by {
-      dry_route_is_open(network, sweep, open_until, sweep_time, route, space, route.stops.size - 1)
-    }
-  }
-}
-
-// Openness spreads from the outlet along a route that has no real water in it.
-proof fn dry_route_is_open(
-  network: Network,
-  sweep: Sweep,
-  open_until: [Int],
-  sweep_time: Int,
-  route: Route,
-  space: Int,
-  index: Int,
-) {
-  require is_rewound_to(1, network, sweep, open_until), network.is_route(route, space)
-  require 0 <= index < route.stops.size,
-    0 <= sweep_time,
-    every wet_at in sweep.wet_at { wet_at >= 0 }
-  require every stop in route.stops {
-    sweep_time < open_until[stop] or open_until[stop] != sweep.wet_at[stop]
-  }
-
-  claim sweep_time < open_until[route.stops[index]]
-
-  if index > 0 {
-    dry_route_is_open(network, sweep, open_until, sweep_time, route, space, index - 1)
+    route_carries(
+      network,
+      network.outlets,
+      space,
+      stop => not rules.is_in(:filled, fates, stop, time),
+      stop => sweep_time < (open_until.get(stop) else 0),
+    )
   }
 }
