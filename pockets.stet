@@ -132,11 +132,15 @@ internal spec fn hold_the_trapped_air(spaces: [Space], fates: [Fate], pockets: [
   }
 }
 
-// Its spaces are in ascending order, were all trapped at its time, and add up to its volume.
+// It adds up, and its spaces were all trapped at its time.
 spec fn Pocket.is_sound(self, spaces: [Space], fates: [Fate]) -> Bool {
+  @adds_up(spaces) and every member in @spaces { fates.get(member) == Fate.trapped(@time) }
+}
+
+// It has some spaces, which are in ascending order and add up to its volume.
+internal spec fn Pocket.adds_up(self, spaces: [Space]) -> Bool {
   @spaces.size > 0
     and (every index in 1..@spaces.size { @spaces[index - 1] < @spaces[index] })
-    and (every member in @spaces { fates.get(member) == Fate.trapped(@time) })
     and @volume == @spaces.sum(member => spaces.get(member)?.volume else 0)
 }
 

@@ -31,12 +31,14 @@ internal fn withdrawal_volumes(
 
   rewound = fates.map(fate => played_backward(fate, last_time))
   backward = volumes_over_time(network, rewound, last_time)
-  cut_off = volumes_over_time(network, as_pockets(fates), last_time)
+  recast = stranded_as_trapped(fates)
+  cut_off = volumes_over_time(network, recast, last_time)
   var volumes = List<WithdrawalVolumes>()
   for time in 0..last_time + 1 {
     invariant volumes.size == time and withdrawal_rules.accounts_for_volume(network, fates, volumes)
 
-    proof recasting_keeps_volumes(network.spaces, fates, time, rewound, last_time - time)
+    proof rewinding_keeps_volumes(network.spaces, fates, time, rewound, last_time - time)
+    proof trapped_volume_is_stranded(network.spaces, fates, recast, time)
     Volumes { filled, trapped, open } = backward[last_time - time]
     volumes.push(WithdrawalVolumes { filled, trapped, open, stranded: cut_off[time].trapped })
   }
@@ -53,7 +55,7 @@ internal fn find_stranded(network: Network, links: Links, fates: [WithdrawalFate
   proved require withdrawal_rules.strands_neighbors_together(network, fates)
   claim withdrawal_rules.are_stranded_bodies(network, fates, result)
 
-  find_pockets(network, links, as_pockets(fates))
+  find_pockets(network, links, stranded_as_trapped(fates))
 }
 
 // When each of the `sealed` pockets is freed, if ever. `start` has the fates at the end of the
@@ -92,9 +94,11 @@ fn played_backward(fate: WithdrawalFate, last_time: Size) -> Fate {
   }
 }
 
-// Stranded water stands in for trapped air, and everything else for the water that walls it in.
-fn as_pockets(fates: [WithdrawalFate]) -> List<Fate> {
-  claim result == withdrawal_rules.stranded_as_trapped(fates)
+// Stranded water stands in for trapped air, and every other space, wet or dry, for the water that
+// walls it in. This only lets the filling's code find the bodies and their volume. The rules for
+// those, in withdrawal_rules.stet, are about the real fates.
+fn stranded_as_trapped(fates: [WithdrawalFate]) -> List<Fate> {
+  claim has_stranded_as_trapped(fates, result)
 
   fates.map(fate => if fate is :stranded(time) { Fate.trapped(time) } else { Fate.filled(0) })
 }

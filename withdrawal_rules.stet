@@ -235,20 +235,40 @@ internal spec fn volume_stranded(spaces: [Space], fates: [WithdrawalFate], time:
     .sum(space => if is_stranded(fates, space, time) { spaces[space].volume } else { 0 })
 }
 
-// The bodies are to the stranded water what pockets are to the trapped air.
+// Each stranded space is in just one body, and each body is the whole of some connected water that
+// was stranded at its time.
 internal spec fn are_stranded_bodies(
   network: Network,
   fates: [WithdrawalFate],
   bodies: [Pocket],
 ) -> Bool {
-  pockets.hold_the_trapped_air(network.spaces, stranded_as_trapped(fates), bodies)
-    and pockets.are_connected(network, stranded_as_trapped(fates), bodies)
+  (every space, fate in fates {
+    fate is not :stranded(_) or bodies.count(body => body.spaces.has(space)) == 1
+  })
+    and (every body in bodies {
+      body.adds_up(network.spaces)
+        and is_all_stranded(fates, body)
+        and is_connected(network, fates, body)
+        and is_whole(network, fates, body)
+    })
     and pockets.are_in_order(bodies)
-    and every body in bodies { is_whole(network, fates, body) }
 }
 
-internal spec fn stranded_as_trapped(fates: [WithdrawalFate]) -> [Fate] {
-  fates.map(fate => if fate is :stranded(time) { Fate.trapped(time) } else { Fate.filled(0) })
+spec fn is_all_stranded(fates: [WithdrawalFate], body: Pocket) -> Bool {
+  every member in body.spaces { fates.get(member) == WithdrawalFate.stranded(body.time) }
+}
+
+// A route leads from a body's first space to each of its others, through water that was stranded
+// along with it.
+spec fn is_connected(network: Network, fates: [WithdrawalFate], body: Pocket) -> Bool {
+  every member in body.spaces {
+    has_route(
+      network,
+      [body.spaces[0]],
+      member,
+      stop => fates.get(stop) == WithdrawalFate.stranded(body.time),
+    )
+  }
 }
 
 // From the moment that a body is stranded, no passage out of it leads to water.

@@ -2,8 +2,8 @@
 
 part of tally
 
-// At `time`, the recast fates have the states that the withdrawal's do.
-proof fn recasting_keeps_volumes(
+// At `backward_time`, the rewound fates have the states that the withdrawal's do at `time`.
+proof fn rewinding_keeps_volumes(
   spaces: [Space],
   fates: [WithdrawalFate],
   time: Int,
@@ -21,8 +21,22 @@ proof fn recasting_keeps_volumes(
     rules.volume_in(state, spaces, backward, backward_time)
       == withdrawal_rules.volume_in(state, spaces, fates, time)
   }
+}
 
-  claim rules.volume_in(:trapped, spaces, withdrawal_rules.stranded_as_trapped(fates), time)
+spec fn has_stranded_as_trapped(fates: [WithdrawalFate], recast: [Fate]) -> Bool {
+  recast.size == fates.size and every space, fate in fates {
+    recast[space] == if fate is :stranded(time) { Fate.trapped(time) } else { Fate.filled(0) }
+  }
+}
+
+proof fn trapped_volume_is_stranded(
+  spaces: [Space],
+  fates: [WithdrawalFate],
+  recast: [Fate],
+  time: Int,
+) {
+  require has_stranded_as_trapped(fates, recast)
+  claim rules.volume_in(:trapped, spaces, recast, time)
     == withdrawal_rules.volume_stranded(spaces, fates, time)
 }
 
