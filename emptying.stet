@@ -125,6 +125,8 @@ fn fate_of(start: Fate, open_from: Int, fed_until: Int) -> WithdrawalFate {
   }
 }
 
+// The last two aren't rules that `pressure_test` claims. They're steps toward those for the bodies
+// of water and the freeing times, which tally.stet proves.
 internal spec fn Emptying.follows_rules(self, network: Network, start: [Fate]) -> Bool {
   withdrawal_rules.starts_from(start, @fates)
     and withdrawal_rules.empties_by_steps(network, @steps, @fates)
@@ -133,6 +135,31 @@ internal spec fn Emptying.follows_rules(self, network: Network, start: [Fate]) -
     and withdrawal_rules.strands_just_cut_off_water(network, @steps, @fates)
     and withdrawal_rules.spares_cut_off_water(network, @steps, @fates)
     and withdrawal_rules.opens_just_vented_air(network, @steps, @fates)
-    and withdrawal_rules.strands_neighbors_together(network, @fates)
-    and withdrawal_rules.frees_neighbors_together(network, start, @fates)
+    and strands_neighbors_together(network, @fates)
+    and frees_neighbors_together(network, start, @fates)
+}
+
+// When a space is stranded, each of its neighbors is stranded along with it, or else holds no
+// water.
+internal spec fn strands_neighbors_together(network: Network, fates: [WithdrawalFate]) -> Bool {
+  every passage: Int, from: Int, to: Int {
+    if network.joins(passage, from, to) and fates.get(from) is some(:stranded(time)) {
+      fates.get(to) == fates.get(from) or not withdrawal_rules.is_in(:filled, fates, to, time)
+    }
+  }
+}
+
+// Two neighbors that start out trapped are freed by the same step, or else neither ever is.
+internal spec fn frees_neighbors_together(
+  network: Network,
+  start: [Fate],
+  fates: [WithdrawalFate],
+) -> Bool {
+  every passage: Int, from: Int, to: Int {
+    if network.joins(passage, from, to)
+        and start.get(from) is some(:trapped(_))
+        and start.get(to) is some(:trapped(_)) {
+      fates.get(to) == fates.get(from)
+    }
+  }
 }

@@ -1,5 +1,6 @@
 // The rules of SPEC.md, in terms of what a caller can see: the network and the invasion's fields.
-// `invade` and `pressure_test` claim them. They're only for proofs, and are never compiled.
+// `invade` and `pressure_test` claim them, and `stops_at_limit` is for a test alone. They're only
+// for proofs, and are never compiled.
 
 part proofs/rules
 
@@ -107,23 +108,6 @@ internal spec fn fills_no_space_twice(network: Network, steps: [Step]) -> Bool {
   every later, step in steps {
     not network.inlets.has(step.to) and every earlier in 0..later { steps[earlier].to != step.to }
   }
-}
-
-// What a withdrawal needs to know of the fates at the end of the filling.
-internal spec fn is_settled(network: Network, fates: [Fate]) -> Bool {
-  fates.size == network.spaces.size
-    and (every space, fate in fates { (fate is :filled(0)) == network.inlets.has(space) })
-    and (every outlet in network.outlets { fates.get(outlet) is not some(:trapped(_)) })
-    and (every space, fate in fates { fate is not :open or has_dry_route(network, fates, space) })
-    and every passage: Int, from: Int, to: Int {
-      if network.joins(passage, from, to) and fates[from] is :open { fates[to] is not :trapped(_) }
-    }
-}
-
-// Some route from the space to an outlet is never filled.
-internal spec fn has_dry_route(network: Network, fates: [Fate], space: Int) -> Bool {
-  opaque
-  has_route(network, network.outlets, space, stop => fates.get(stop) is not some(:filled(_)))
 }
 
 // Some route from the space to an outlet has no water in it.

@@ -52,7 +52,7 @@ internal fn find_stranded(network: Network, links: Links, fates: [WithdrawalFate
   proved require network.is_valid()
     and network.has_links(links)
     and fates.size == network.spaces.size
-  proved require withdrawal_rules.strands_neighbors_together(network, fates)
+  proved require emptying.strands_neighbors_together(network, fates)
   claim withdrawal_rules.are_stranded_bodies(network, fates, result)
 
   find_pockets(network, links, stranded_as_trapped(fates))
@@ -69,7 +69,7 @@ internal fn freeing_times(
   proved require pockets.hold_the_trapped_air(network.spaces, start, sealed)
     and pockets.are_connected(network, start, sealed)
   proved require withdrawal_rules.starts_from(start, fates)
-    and withdrawal_rules.frees_neighbors_together(network, start, fates)
+    and emptying.frees_neighbors_together(network, start, fates)
   claim withdrawal_rules.are_freeing_times(sealed, fates, result)
 
   prove every pocket in sealed {

@@ -144,31 +144,6 @@ internal spec fn opens_just_vented_air(
   }
 }
 
-// When a space is stranded, each of its neighbors is stranded along with it, or else holds no
-// water.
-internal spec fn strands_neighbors_together(network: Network, fates: [WithdrawalFate]) -> Bool {
-  every passage: Int, from: Int, to: Int {
-    if network.joins(passage, from, to) and fates.get(from) is some(:stranded(time)) {
-      fates.get(to) == fates.get(from) or not is_in(:filled, fates, to, time)
-    }
-  }
-}
-
-// Two neighbors that start out trapped are freed by the same step, or else neither ever is.
-internal spec fn frees_neighbors_together(
-  network: Network,
-  start: [Fate],
-  fates: [WithdrawalFate],
-) -> Bool {
-  every passage: Int, from: Int, to: Int {
-    if network.joins(passage, from, to)
-        and start.get(from) is some(:trapped(_))
-        and start.get(to) is some(:trapped(_)) {
-      fates.get(to) == fates.get(from)
-    }
-  }
-}
-
 // Some route from the space to an inlet is all water.
 internal spec fn has_way_back(
   network: Network,

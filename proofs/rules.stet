@@ -1,4 +1,4 @@
-// Why one rule follows from the others.
+// Why one rule follows from the others, and what they tell a withdrawal about its start.
 
 part of rules
 
@@ -44,6 +44,23 @@ internal proof fn way_out_carries_over(network: Network, one: [Fate], other: [Fa
   claim every space in 0..one.size {
     has_way_out(network, one, space, time) == has_way_out(network, other, space, time)
   }
+}
+
+// What a withdrawal needs to know of the fates at the end of the filling.
+internal spec fn is_settled(network: Network, fates: [Fate]) -> Bool {
+  fates.size == network.spaces.size
+    and (every space, fate in fates { (fate is :filled(0)) == network.inlets.has(space) })
+    and (every outlet in network.outlets { fates.get(outlet) is not some(:trapped(_)) })
+    and (every space, fate in fates { fate is not :open or has_dry_route(network, fates, space) })
+    and every passage: Int, from: Int, to: Int {
+      if network.joins(passage, from, to) and fates[from] is :open { fates[to] is not :trapped(_) }
+    }
+}
+
+// Some route from the space to an outlet is never filled.
+internal spec fn has_dry_route(network: Network, fates: [Fate], space: Int) -> Bool {
+  opaque
+  has_route(network, network.outlets, space, stop => fates.get(stop) is not some(:filled(_)))
 }
 
 internal proof fn filling_settles(network: Network, steps: [Step], fates: [Fate]) {

@@ -48,7 +48,7 @@ proof fn pocket_shares_fate(
   first: Int,
   member: Int,
 ) {
-  require withdrawal_rules.frees_neighbors_together(network, start, fates)
+  require emptying.frees_neighbors_together(network, start, fates)
   require start.get(first) is some(:trapped(_)), pockets.is_reachable(network, start, first, member)
   claim fates.get(member) == fates.get(first)
 
