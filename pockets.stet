@@ -179,10 +179,12 @@ internal spec fn is_reachable(network: Network, fates: [Fate], from: Int, to: In
 // The pockets that were sealed first come first, and then those with the lowest spaces.
 internal spec fn are_in_order(pockets: [Pocket]) -> Bool {
   every later, pocket in pockets {
-    every earlier in 0..later {
-      (pockets[earlier].time, pockets[earlier].lowest()) < (pocket.time, pocket.lowest())
-    }
+    every earlier in 0..later { pockets[earlier].comes_before(pocket) }
   }
+}
+
+spec fn Pocket.comes_before(self, other: Pocket) -> Bool {
+  @time < other.time or (@time == other.time and @lowest() < other.lowest())
 }
 
 spec fn Pocket.lowest(self) -> Int { @spaces.first() else 0 }
