@@ -1,6 +1,6 @@
 // Why the shares only go one way: the volumes do, and rounding keeps their order.
 
-part of proved
+part of share_laws
 
 proof fn filling_goes_one_way(
   network: Network,

@@ -1,7 +1,7 @@
 // What's true of the shares of any run, in terms of the network that it came from. These say what
 // mustn't go wrong in a table or a plot, whichever way each share is rounded.
 
-part proofs/proved
+part proofs/share_laws
 
 import ./invasion {
   Fate, Invasion, Network, Volumes, Withdrawal, WithdrawalFate, WithdrawalVolumes, invade,
