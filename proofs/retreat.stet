@@ -55,10 +55,6 @@ proof fn emptying_vents(
     since == end_of_time or is_vented_from(network, after, other, since)
   }
 
-  prove every other, since in open_from {
-    since == end_of_time or is_vented_from(network, after, other, since)
-  }
-
   if network.outlets.has(space) { outlet_is_vented_from(network, after, space, time) }
 
   prove every passage: Int, from: Int {

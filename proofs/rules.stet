@@ -12,6 +12,7 @@ internal proof fn neighbors_are_sealed_together(network: Network, steps: [Step],
       fates.get(to) == fates.get(from) or is_in(:filled, fates, to, time)
     }
   } by {
+    // Neither neighbor can still be open when the other is trapped.
     if fates[from] is :trapped(time) { way_out_spreads(network, fates, passage, to, from, time) }
     if fates[to] is :trapped(time) { way_out_spreads(network, fates, passage, from, to, time) }
   }
@@ -71,12 +72,6 @@ internal proof fn filling_settles(network: Network, steps: [Step], fates: [Fate]
   prove every outlet in network.outlets { fates.get(outlet) is not some(:trapped(_)) } by {
     if fates[outlet] is :trapped(time) {
       route_begins(network, network.outlets, outlet, stop => not is_in(:filled, fates, stop, time))
-    }
-  }
-
-  prove every space, fate in fates {
-    if fate is :open {
-      has_way_out(network, fates, space, steps.size) and has_dry_route(network, fates, space)
     }
   }
 }
