@@ -157,8 +157,9 @@ internal fn Forest.find_marked(self, cluster: u32, mark: Level) -> u32? {
   none
 }
 
-// The highest node above `inner`, or itself, whose level is no more than `ceiling`.
-fn Forest.climb(edit self, inner: u32, ceiling: Int) -> u32 {
+// The highest node above `inner`, or itself, whose level is no more than `ceiling`. Most of the
+// forest's time is spent here, and it's measurably slower unless it's inline.
+inline fn Forest.climb(edit self, inner: u32, ceiling: Int) -> u32 {
   proved require @has(inner)
   claim @has(result) and (ceiling < above_all or @nodes[result].parent == no_parent)
   claim @only_rearranges(old self)
